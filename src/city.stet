@@ -1,0 +1,43 @@
+// The city's squares, and what kind of passage each one is.
+import ./grid { Spot }
+
+// The whole map fits on a terminal of 80 by 24, beside the load.
+pub const columns = 25
+pub const rows = 15
+
+// A width or a height, in the units that the signs use. Each is one digit on the map.
+pub type Gauge = Int where 1 <= it <= 9
+
+pub type Terrain = building | canal | avenue | lane | alley(width: Gauge) | arch(height: Gauge)
+
+pub fn Terrain.is_road(self) -> Bool { self is not :building | :canal }
+
+pub type City { squares: List<Terrain> } where squares.size == columns * rows
+
+// Returns a city that's all buildings.
+pub fn City.new() -> City {
+  City { squares: List.filled(columns * rows, Terrain.building) }
+}
+
+pub fn is_inside(spot: Spot) -> Bool { 0 <= spot.x < columns and 0 <= spot.y < rows }
+
+// Beyond the map's edge there are only buildings.
+pub fn City.at(self, spot: Spot) -> Terrain {
+  if is_inside(spot) { @squares[spot.y * columns + spot.x] } else { :building }
+}
+
+pub fn City.set(edit self, spot: Spot, terrain: Terrain) {
+  require is_inside(spot)
+
+  @squares[spot.y * columns + spot.x] = terrain
+}
+
+// Streets cross only where both coordinates are odd.
+pub fn junctions() -> List<Spot> {
+  var spots = List<Spot>()
+  for y in 1..rows by 2 {
+    for x in 1..columns by 2 { spots.push(Spot { x, y }) }
+  }
+
+  spots
+}

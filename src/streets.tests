@@ -1,0 +1,33 @@
+fn city_of(seed: u32) -> City {
+  var rng = random.new(seed)
+  lay_out(edit rng)
+}
+
+test "every road can be reached from the depot" (seed: u32) {
+  town = city_of(seed)
+  var reached = Set.of([depot]), pending: List<Spot> = [depot]
+  while pending.pop() is some(spot) {
+    for direction in Direction.all {
+      next = spot.next(direction)
+      if town.at(next).is_road() and not reached.has(next) {
+        reached.add(next)
+        pending.push(next)
+      }
+    }
+  }
+
+  for y in 0..rows {
+    for x in 0..columns {
+      expect town.at(Spot { x, y }).is_road() == reached.has(Spot { x, y })
+    }
+  }
+}
+
+test "no junction is an alley or an arch" (seed: u32) {
+  town = city_of(seed)
+  expect city.junctions().all(spot => town.at(spot) is :lane | :avenue)
+}
+
+test "a seed always gives the same city, and another seed another" {
+  expect city_of(1) == city_of(1) and city_of(1) != city_of(2)
+}

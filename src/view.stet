@@ -1,0 +1,29 @@
+// Lays out the screen, and turns keys into commands.
+import extra/term_ui as ui
+import extra/tui { Key }
+import ./app { App, Command }
+import ./map_view
+
+// This runs again after every event, so the state changes only inside the key handler.
+pub fn show(edit game: App) {
+  ui.intercept_keys(event => {
+    :key(key, :plain) = event else return false
+    command = command_for(key) else return false
+    game.handle(command)
+    if game.has_quit { ui.quit() }
+    true
+  })
+
+  ui.canvas((edit frame) => frame.put_frame(0, 1, map_view.draw(game.day)))
+}
+
+fn command_for(key: Key) -> Command? {
+  match key {
+    :up | :char('w' | 'k') => :arrow(:north)
+    :right | :char('d' | 'l') => :arrow(:east)
+    :down | :char('s' | 'j') => :arrow(:south)
+    :left | :char('a' | 'h') => :arrow(:west)
+    :char('q') => :quit
+    else => none
+  }
+}
