@@ -32,12 +32,9 @@ pub fn City.set(edit self, spot: Spot, terrain: Terrain) {
   @squares[spot.y * columns + spot.x] = terrain
 }
 
-// Streets cross only where both coordinates are odd.
-pub fn junctions() -> List<Spot> {
-  var spots = List<Spot>()
-  for y in 1..rows by 2 {
-    for x in 1..columns by 2 { spots.push(Spot { x, y }) }
-  }
-
-  spots
+pub fn spots() -> List<Spot> {
+  List.filled_by(columns * rows, index => Spot { x: index % columns, y: index / columns })
 }
+
+// Streets cross only where both coordinates are odd.
+pub fn junctions() -> List<Spot> { spots().filter(spot => spot.x % 2 == 1 and spot.y % 2 == 1) }

@@ -6,6 +6,7 @@ import ./grid { Direction, Spot }
 
 pub const width = 2 * city.columns
 
+const fog: (Text, Style) = ("░░", Style { color: :numbered(238) })
 const roof_colors: [u8; 4] = [95, 131, 137, 138]
 
 table bike_mark(heading: Direction) -> Str {
@@ -17,12 +18,14 @@ table bike_mark(heading: Direction) -> Str {
 
 pub fn draw(today: Day) -> Frame {
   var frame = Frame.new((width, city.rows))
-  for y in 0..city.rows {
-    for x in 0..city.columns {
-      spot = Spot { x, y }
-      (mark, style) = terrain_mark(today.city.at(spot), spot)
-      frame.put(2 * x, y, mark, style)
+  for spot in city.spots() {
+    (mark, style) = if today.chart.has(spot) {
+      terrain_mark(today.city.at(spot), spot)
+    } else {
+      fog
     }
+
+    frame.put(2 * spot.x, spot.y, mark, style)
   }
 
   bike_style = Style { bold: true, reverse: true }

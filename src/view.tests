@@ -14,3 +14,9 @@ test "the arrows, WASD and HJKL each ride one square" {
   expect screen_after(edit game, each("\x1b[C", "d", "l")).contains("=>")
   expect game.day.spot == Spot { x: 14, y: 7 }
 }
+
+test "riding maps more of the city" {
+  var game = App.new(1)
+  fog_at_first = screen_after(edit game, "").count("░")
+  expect 0 < screen_after(edit game, "dddd").count("░") < fog_at_first
+}

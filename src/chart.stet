@@ -1,0 +1,35 @@
+// The part of the city that the rider has seen.
+import ./city { City }
+import ./grid { Direction, Spot }
+
+// How many squares the rider can see along a straight road.
+const sight = 5
+
+pub type Chart { seen: Set<Spot> }
+
+pub fn Chart.new() -> Chart { Chart { seen: Set() } }
+
+pub fn Chart.has(self, spot: Spot) -> Bool { @seen.has(spot) }
+
+// Adds what can be seen from a spot: the roads that run straight from it, and what lines them.
+pub fn Chart.look_around(edit self, town: City, from: Spot) {
+  for direction in Direction.all {
+    var spot = from
+    for _ in 0..sight {
+      @add_with_neighbors(spot)
+      spot = spot.next(direction)
+      if not town.at(spot).is_road() { break }
+    }
+  }
+}
+
+fn Chart.add_with_neighbors(edit self, center: Spot) {
+  for dy in -1..=1 {
+    for dx in -1..=1 { @seen.add(Spot { x: center.x + dx, y: center.y + dy }) }
+  }
+}
+
+pub fn Chart.percent_mapped(self, town: City) -> Int {
+  roads = city.spots().filter(spot => town.at(spot).is_road())
+  100 * roads.count(spot => @has(spot)) / roads.size
+}

@@ -1,0 +1,26 @@
+import ./sketch { city_from }
+
+fn seen_from_corner(town: City) -> Chart {
+  var chart = Chart.new()
+  chart.look_around(town, Spot { x: 0, y: 0 })
+  chart
+}
+
+test "the rider sees five squares along a lane" {
+  chart = seen_from_corner(city_from([".........."]))
+  expect chart.has(Spot { x: 5, y: 0 }) and not chart.has(Spot { x: 6, y: 0 })
+}
+
+test "the rider sees the mouth of a side lane, but not around the corner or through a wall" {
+  chart = seen_from_corner(city_from(["...#.", "##.", "##."]))
+  expect chart.has(Spot { x: 2, y: 1 }) and not chart.has(Spot { x: 2, y: 2 })
+  expect chart.has(Spot { x: 3, y: 0 }) and not chart.has(Spot { x: 4, y: 0 })
+}
+
+test "what's been seen stays on the map" {
+  town = city_from(["...................."])
+  var chart = seen_from_corner(town)
+  expect chart.percent_mapped(town) == 30
+  chart.look_around(town, Spot { x: 19, y: 0 })
+  expect chart.percent_mapped(town) == 60
+}
