@@ -1,6 +1,8 @@
-// Small cities for tests, drawn as text.
+// Small cities, jobs and piles for tests.
 import ./city { City, Terrain }
 import ./grid { Spot }
+import ./job { Cargo, Job, Tag }
+import ./pile { Pile, Side }
 
 // `.` is a lane, `:` an avenue, a digit an alley of that width, and a letter an arch, with `a` for
 // a height of 1. The first character is at (0, 0), and everything else is buildings.
@@ -21,4 +23,19 @@ fn terrain_for(mark: u8) -> Terrain {
     'a'..='i' => :arch(mark - 'a' + 1)
     else => :building
   }
+}
+
+// A job for $10, due at noon, between two squares in the top row.
+pub fn job_for(tag: Tag, cargo: Cargo, from: Int = 0, to: Int = 1) -> Job {
+  Job { tag, cargo, from: Spot { x: from, y: 0 }, to: Spot { x: to, y: 0 }, fare: 10, due: 12 * 60 }
+}
+
+// The items are tagged A, B, C and so on.
+pub fn pile_of(straps: [(Cargo, Side)]) -> Pile {
+  var load = Pile.new()
+  for index, (cargo, side) in straps {
+    load.strap(job_for(Tag.all[index % Tag.all.size], cargo), side)
+  }
+
+  load
 }

@@ -1,0 +1,29 @@
+// What people want moved, and where.
+import ./grid { Spot }
+
+// Widths and heights are in the units of the signs on alleys and arches.
+pub table Cargo | title: Str | width: Int | height: Int | weight: Int | is_fragile: Bool
+    | base_fare: Int {
+  eggs   | "eggs"        | 2 | 1 | 1 | true  | 4
+  cake   | "cake"        | 2 | 2 | 1 | true  | 6
+  hens   | "hens"        | 2 | 2 | 2 | false | 5
+  rice   | "rice"        | 2 | 1 | 4 | false | 4
+  gas    | "gas bottle"  | 1 | 2 | 3 | false | 4
+  palm   | "potted palm" | 1 | 3 | 2 | false | 6
+  ladder | "ladder"      | 1 | 4 | 1 | false | 7
+  mirror | "mirror"      | 1 | 3 | 1 | true  | 8
+  goat   | "goat"        | 3 | 2 | 3 | false | 9
+  telly  | "television"  | 3 | 2 | 2 | true  | 10
+  granny | "granny"      | 2 | 3 | 4 | false | 10
+  carpet | "carpet"      | 5 | 1 | 3 | false | 10
+  fridge | "fridge"      | 2 | 4 | 6 | false | 15
+  sofa   | "sofa"        | 6 | 2 | 8 | false | 28
+}
+
+// The letter that a job goes by. No two jobs that are open at once have the same one.
+pub type Tag = a | b | c | d | e | f
+
+pub fn Tag.letter(self) -> Text { @name.upper_ascii() }
+
+// `due` is in minutes since midnight, and `fare` in dollars.
+pub data Job { tag: Tag, cargo: Cargo, from: Spot, to: Spot, fare: Size, due: Int }
