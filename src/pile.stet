@@ -14,6 +14,15 @@ pub const rack = Outline { left: -2, right: 2, bottom: 1, top: 2 }
 
 pub data Item { job: Job, side: Side, outline: Outline }
 
+// An item on top rests on all that it touches below. One at a side rests on what it hangs from.
+pub fn Item.rests_on(self, support: Outline) -> Bool {
+  match @side {
+    :top => @outline.bottom == support.top and @outline.spans_any_of(support.left, support.right)
+    :left => @outline.bottom == support.bottom and @outline.right == support.left
+    :right => @outline.bottom == support.bottom and @outline.left == support.right
+  }
+}
+
 // The items are in the order that they were strapped on, and none moves until it's taken off.
 pub type Pile { pub readonly items: List<Item> }
   // No item is inside or underneath one that was there before it.
@@ -21,6 +30,12 @@ pub type Pile { pub readonly items: List<Item> }
     every earlier in 0..later {
       is_beside_or_above(@items[later].outline, @items[earlier].outline)
     }
+  }
+  claim every item in @items { is_beside_or_above(item.outline, rack) }
+
+  // Nothing is ever left hanging in the air.
+  claim every at in 0..@items.size {
+    @items[at].rests_on(rack) or any below in 0..at { @items[at].rests_on(@items[below].outline) }
   }
 
 spec fn is_beside_or_above(one: Outline, other: Outline) -> Bool {
@@ -93,6 +108,7 @@ fn Pile.place_for(self, cargo: Cargo, side: Side) -> Outline {
 }
 
 fn Pile.furthest_left(self) -> Outline {
+  claim result == rack or @items.any(item => item.outline == result)
   claim result.left <= rack.left and @items.all(item => result.left <= item.outline.left)
 
   var furthest = rack
@@ -104,6 +120,7 @@ fn Pile.furthest_left(self) -> Outline {
 }
 
 fn Pile.furthest_right(self) -> Outline {
+  claim result == rack or @items.any(item => item.outline == result)
   claim result.right >= rack.right and @items.all(item => result.right >= item.outline.right)
 
   var furthest = rack
@@ -116,6 +133,10 @@ fn Pile.furthest_right(self) -> Outline {
 
 fn Pile.highest_between(self, left: Int, right: Int) -> Int {
   claim result >= rack.top
+  claim result == rack.top or any item in @items {
+    item.outline.spans_any_of(left, right) and item.outline.top == result
+  }
+
   claim every item in @items {
     if item.outline.spans_any_of(left, right) { item.outline.top <= result }
   }
@@ -126,4 +147,72 @@ fn Pile.highest_between(self, left: Int, right: Int) -> Int {
   }
 
   highest
+}
+
+pub spec fn copies(items: [Item], job: Job) -> Int { items.count(item => item.job == job) }
+
+fn Pile.newest_resting_on(self, index: Size) -> Size? {
+  require index < @items.size
+
+  claim match result {
+    some(above) => index < above < @items.size and @items[above].rests_on(@items[index].outline)
+    none => every item in @items { not item.rests_on(@items[index].outline) }
+  }
+
+  @items.find_last_where(item => item.rests_on(@items[index].outline))
+}
+
+// The only way that anything leaves the pile.
+fn Pile.take_off(edit self, index: Size) {
+  // **Digging.** Nothing comes off while something rests on it.
+  proved require index < @items.size
+  proved require every item in @items { not item.rests_on(@items[index].outline) }
+
+  claim @items == (old @items)[..index] + (old @items)[index + 1..]
+
+  @items.remove(index)
+}
+
+// Takes off the item at `index`. Returns the others that had to come off first, in that order.
+pub fn Pile.unload(edit self, index: Size) -> List<Item> {
+  require index < @items.size
+
+  spec wanted = (old @items)[index]
+
+  // Only what's in the way is lifted.
+  claim every item in result {
+    item.rests_on(wanted.outline) or any other in result { item.rests_on(other.outline) }
+  }
+
+  // Nothing is lost or doubled.
+  claim every job: Job {
+    copies(old @items, job) == copies(@items, job) + copies(result, job) + Int(job == wanted.job)
+  }
+
+  claim index <= @items.size and @items[..index] == (old @items)[..index]
+
+  var lifted = List<Item>()
+  while @newest_resting_on(index) is some(above) {
+    invariant index < @items.size and @items[..index + 1] == (old @items)[..index + 1]
+    invariant every job: Job {
+      copies(old @items, job) == copies(@items, job) + copies(lifted, job)
+    }
+
+    invariant every each in lifted {
+      each.rests_on(wanted.outline) or any other in lifted { each.rests_on(other.outline) }
+    }
+
+    item = @items[above]
+    lifted.append(@unload(above))
+    lifted.push(item)
+  }
+
+  @take_off(index)
+  lifted
+}
+
+// Returns what `unload` would have to lift, without lifting it.
+pub fn Pile.burying(self, index: Size) -> List<Item> {
+  var rest = copy self
+  rest.unload(index)
 }

@@ -33,3 +33,38 @@ test "a mirrored pile is the same size, and leans the other way" (straps: List<(
   mirrored = straps.map(((cargo, side)) => (cargo, Side.all[2 - Int(side)]))
   expect measures(mirrored) == (width, height, -lean)
 }
+
+// The letters of the items that have to come off before the one at `index`.
+fn in_the_way(straps: [(Cargo, Side)], index: Size) -> Text {
+  pile_of(straps).burying(index).map(item => item.job.tag.letter()).join("")
+}
+
+test "a stack has to be taken down from the top" {
+  stack = [(Cargo.rice, Side.top), (:hens, :top), (:eggs, :top)]
+  expect [0, 1, 2].map(index => in_the_way(stack, index)) == ["CB", "C", ""]
+}
+
+test "an item that hangs from the rack neither buries the top nor is buried by it" {
+  straps = [(Cargo.rice, Side.top), (:hens, :left), (:eggs, :top)]
+  expect in_the_way(straps, 0) == "C" and in_the_way(straps, 1) == ""
+}
+
+test "an item at the side is buried by one that hangs from it" {
+  expect in_the_way([(:gas, :right), (:gas, :left), (:palm, :right)], 0) == "C"
+}
+
+test "a sofa buries all that it lies across, along with what hangs from the sofa" {
+  straps = [(Cargo.gas, Side.left), (:gas, :right), (:sofa, :top), (:eggs, :left)]
+  expect in_the_way(straps, each(0, 1)) == "DC"
+}
+
+test "an overhang doesn't bury what it doesn't touch" {
+  expect in_the_way([(:eggs, :left), (:hens, :top), (:sofa, :top)], 0) == ""
+}
+
+test "unloading leaves the other items where they were" {
+  var load = pile_of([(:rice, :top), (:hens, :left), (:eggs, :top)])
+  before = load.items
+  expect load.unload(0) == [before[2]] and load.items == [before[1]]
+  expect load.unload(0).is_empty() and load.items.is_empty()
+}
