@@ -16,7 +16,7 @@ pub table Cargo | title: Str | width: Int | height: Int | weight: Int | is_fragi
   telly  | "television"  | 3 | 2 | 2 | true  | 10
   granny | "granny"      | 2 | 3 | 4 | false | 10
   carpet | "carpet"      | 5 | 1 | 3 | false | 10
-  fridge | "fridge"      | 2 | 4 | 6 | false | 15
+  fridge | "fridge"      | 2 | 4 | 7 | false | 15
   sofa   | "sofa"        | 6 | 2 | 8 | false | 28
 }
 
