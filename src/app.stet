@@ -1,5 +1,6 @@
 // The state of the whole game, and what each command does to it.
 import random
+import ./chart { Chart }
 import ./day { Day }
 import ./grid { Direction }
 import ./streets
@@ -10,12 +11,12 @@ pub type App { pub readonly seed: u32, pub readonly day: Day, pub readonly has_q
 
 pub fn App.new(seed: u32) -> App {
   var rng = random.new(seed)
-  App { seed, day: Day.new(streets.lay_out(edit rng), streets.depot) }
+  App { seed, day: Day.new(streets.lay_out(edit rng), Chart.new(), streets.depot) }
 }
 
 pub fn App.handle(edit self, command: Command) {
   match command {
-    :arrow(direction) => @day.ride(direction)
+    :arrow(direction) => _ = @day.ride(direction)
     :quit => @has_quit = true
   }
 }

@@ -1,25 +1,179 @@
-// One working day. This module knows nothing about the screen.
+// One working day: where the bike is, what it carries, and what it has earned.
 import ./chart { Chart }
 import ./city { City }
 import ./grid { Direction, Spot }
+import ./handling { Verdict, fits }
+import ./job { Job }
+import ./pile { Item, Pile, Side }
+import ./schedule
+
+// A job's cargo that's standing by the bike, and the side to suggest for it.
+pub data Loose { job: Job, side: Side }
+
+pub data Delivery { job: Job, time: Int, paid: Size }
 
 pub type Day {
   pub readonly city: City,
   pub readonly chart: Chart,
   pub readonly spot: Spot,
-  pub readonly heading: Direction,
+  pub readonly heading: Direction = :north,
+  // Minutes since midnight.
+  pub readonly clock: Int = schedule.opening,
+  pub readonly offers: List<Job> = [],
+  // The first of these is the next to be strapped on. The bike stays put until there are none.
+  pub readonly ground: List<Loose> = [],
+  pub readonly load: Pile,
+  pub readonly deliveries: List<Delivery> = [],
+  // Jobs that ended without a fare.
+  pub readonly lost: List<Job> = [],
+}
+  // **Fit.** The whole load fits the square that the bike is in.
+  claim fits(@load, @city.at(@spot))
+
+  // **Fares.** Every job that was posted is in exactly one place, and only delivering one pays.
+  claim every pub method except [post] {
+    every job: Job { times_held(self, job) == times_held(old self, job) }
+  }
+  claim every pub method except [deliver] { @deliveries == old @deliveries }
+
+spec fn times_held(day: Day, job: Job) -> Int {
+  day.offers.count(each => each == job)
+    + day.ground.count(each => each.job == job)
+    + pile.copies(day.load.items, job)
+    + day.deliveries.count(each => each.job == job)
+    + day.lost.count(each => each == job)
 }
 
-pub fn Day.new(take town: City, spot: Spot) -> Day {
-  var chart = Chart.new()
+// `chart` is what the rider already knows of the city.
+pub fn Day.new(take town: City, take chart: Chart, spot: Spot) -> Day {
+  load = Pile.new()
+  if handling.obstacle(load, town.at(spot)) is not none { panic("a day starts on a road") }
   chart.look_around(town, spot)
-  Day { city: town, chart, spot, heading: :north }
+  Day { city: town, chart, spot, load }
 }
 
-// Rides one square, if there's a road there.
-pub fn Day.ride(edit self, direction: Direction) {
-  if not @city.at(@spot.next(direction)).is_road() { return }
+pub fn Day.earnings(self) -> Int { @deliveries.sum(each => each.paid) }
+
+// In the order of their letters.
+pub fn Day.open_jobs(self) -> List<Job> {
+  (@offers + @ground.map(each => each.job) + @load.jobs()).sorted_by(each => Int(each.tag))
+}
+
+pub fn Day.post(edit self, job: Job) {
+  claim identical(self, Day { ..old self, offers: @offers }) and @offers == old @offers + [job]
+
+  @offers.push(job)
+}
+
+// What would happen if the bike rode one square that way.
+pub fn Day.verdict(self, direction: Direction) -> Verdict {
+  ahead = @city.at(@spot.next(direction))
+  handling.judge(@load, @city.at(@spot), @heading.turn_to(direction), ahead)
+}
+
+// Rides one square if the way is clear, and otherwise changes nothing.
+pub fn Day.ride(edit self, direction: Direction) -> Verdict {
+  require @ground.is_empty()
+
+  claim result == (old self).verdict(direction) and @load == old @load
+  claim if result is :clear {
+    @spot == (old @spot).next(direction)
+  } else {
+    identical(self, old self)
+  }
+
+  verdict = @verdict(direction)
+  if verdict is not :clear { return verdict }
+  extra = if @heading.turn_to(direction) is :back { schedule.turning_back } else { 0 }
   @spot = @spot.next(direction)
   @heading = direction
   @chart.look_around(@city, @spot)
+  @pass_time(schedule.per_square + extra)
+  verdict
+}
+
+// A customer who's still waiting when the job falls due finds someone else.
+fn Day.pass_time(edit self, minutes: Int) {
+  claim identical(self, Day { ..old self, clock: @clock, offers: @offers, lost: @lost })
+  claim @clock == old @clock + minutes
+  claim every job: Job { times_held(self, job) == times_held(old self, job) }
+
+  now = @clock + minutes
+  @clock = now
+  @lost.append(@offers.filter(offer => offer.due < now))
+  @offers.retain(offer => offer.due >= now)
+}
+
+// The position in `offers` of the job that's waiting here.
+pub fn Day.offer_here(self) -> Size? { @offers.find_where(offer => offer.from == @spot) }
+
+// The position in the load of the item that's wanted here.
+pub fn Day.wanted_here(self) -> Size? { @load.items.find_where(item => item.job.to == @spot) }
+
+pub fn Day.pick_up(edit self) {
+  index = @offer_here() else panic("there's a job waiting here")
+  @ground.push(Loose { job: @offers.remove(index), side: :top })
+}
+
+// The load as it would be with the next loose item strapped to that side.
+pub fn Day.load_with(self, side: Side) -> Pile {
+  require not @ground.is_empty()
+
+  var load = copy @load
+  load.strap(@ground[0].job, side)
+  load
+}
+
+// Straps on the next loose item, unless the load would then be too big for this square.
+pub fn Day.strap(edit self, side: Side) {
+  require not @ground.is_empty()
+
+  claim @clock == old @clock
+  claim if fails { identical(self, old self) }
+
+  load = @load_with(side)
+  if handling.obstacle(load, @city.at(@spot)) is some(obstacle) { fail obstacle }
+  @load = load
+  @ground.remove(0)
+}
+
+// Hands over the item that's wanted here. What was in its way is left on the ground.
+pub fn Day.deliver(edit self) -> Delivery {
+  require @ground.is_empty()
+
+  // **Digging.** Each item that's lifted costs the same.
+  claim @clock == old @clock + 10 * @ground.size
+
+  // **Fares.** The job was on the bike, this is its address, and it pays in full if it's on time.
+  claim @deliveries == old @deliveries + [result]
+  claim result.job.to == @spot and (old @load).items.any(item => item.job == result.job)
+  claim result.paid == if @clock <= result.job.due { result.job.fare } else { result.job.fare / 2 }
+
+  index = @wanted_here() else panic("an item is wanted here")
+  job = @load.items[index].job
+  lifted = @load.unload(index)
+  @set_down(lifted)
+  paid = if @clock <= job.due { job.fare } else { job.fare / 2 }
+  delivery = Delivery { job, time: @clock, paid }
+  @deliveries.push(delivery)
+  delivery
+}
+
+// Charges for lifting these items off. The last one off will be the first back on.
+fn Day.set_down(edit self, lifted: [Item]) {
+  claim identical(self, Day {
+    ..old self,
+    clock: @clock,
+    offers: @offers,
+    lost: @lost,
+    ground: @ground,
+  })
+
+  claim @clock == old @clock + 10 * lifted.size and @ground.size == old @ground.size + lifted.size
+  claim every job: Job {
+    times_held(self, job) == times_held(old self, job) + pile.copies(lifted, job)
+  }
+
+  for item in lifted { @ground.insert(0, Loose { job: item.job, side: item.side }) }
+  @pass_time(schedule.per_item_lifted * lifted.size)
 }

@@ -189,6 +189,7 @@ pub fn Pile.unload(edit self, index: Size) -> List<Item> {
     copies(old @items, job) == copies(@items, job) + copies(result, job) + Int(job == wanted.job)
   }
 
+  claim every item in @items { (old @items).has(item) }
   claim index <= @items.size and @items[..index] == (old @items)[..index]
 
   var lifted = List<Item>()
@@ -198,6 +199,7 @@ pub fn Pile.unload(edit self, index: Size) -> List<Item> {
       copies(old @items, job) == copies(@items, job) + copies(lifted, job)
     }
 
+    invariant every each in @items { (old @items).has(each) }
     invariant every each in lifted {
       each.rests_on(wanted.outline) or any other in lifted { each.rests_on(other.outline) }
     }

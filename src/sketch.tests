@@ -1,5 +1,7 @@
-// Small cities, jobs and piles for tests.
+// Small cities, jobs, piles and days for tests.
+import ./chart { Chart }
 import ./city { City, Terrain }
+import ./day { Day }
 import ./grid { Spot }
 import ./job { Cargo, Job, Tag }
 import ./pile { Pile, Side }
@@ -38,4 +40,17 @@ pub fn pile_of(straps: [(Cargo, Side)]) -> Pile {
   }
 
   load
+}
+
+// The bike is at (0, 0), facing north. A is wanted one square to the east, B two squares, and so
+// on.
+pub fn day_with(lines: [Str], straps: [(Cargo, Side)]) -> Day {
+  var today = Day.new(city_from(lines), Chart.new(), Spot { x: 0, y: 0 })
+  for index, (cargo, side) in straps {
+    today.post(job_for(Tag.all[index], cargo, to: index + 1))
+    today.pick_up()
+    today.strap(side)
+  }
+
+  today
 }

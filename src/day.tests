@@ -1,0 +1,61 @@
+import ./job { Cargo, Tag }
+import ./sketch { day_with, job_for }
+
+test "a move takes two minutes, and turning back takes six" {
+  var today = day_with(["..."], [])
+  expect today.ride(:east) == :clear and today.clock == schedule.opening + 2
+  expect today.ride(:west) == :clear and today.clock == schedule.opening + 8
+}
+
+test "an arch stops a tall load, and the same load gets through when it's spread out" {
+  var tall = day_with([".e."], [(:hens, :top), (:cake, :top)])
+  expect tall.ride(:east) == :blocked(:too_tall(5)) and tall.spot.x == 0
+  var wide = day_with([".e."], [(:hens, :top), (:cake, :left)])
+  expect wide.ride(:east) == :clear and wide.spot.x == 1
+}
+
+test "nothing can be strapped on that makes the load too big for the street" {
+  var today = day_with([".."], [(:sofa, :top), (:goat, :left)])
+  today.post(job_for(:c, :gas))
+  today.pick_up()
+  expect today.strap(each(Side.left, :right)) fails :too_wide(9)
+  expect today.strap(:top) succeeds
+}
+
+test "the top item is delivered at no cost" {
+  var today = day_with(["..."], [(:rice, :top), (:eggs, :top)])
+  _ = today.ride(:east)
+  _ = today.ride(:east)
+  expect today.deliver().job.cargo == :eggs
+  expect today.clock == schedule.opening + 4 and today.ground.is_empty() and today.earnings() == 10
+}
+
+test "a buried item costs ten minutes for each one above it, and those are left to strap on" {
+  var today = day_with([".."], [(:rice, :top), (:hens, :top), (:eggs, :top), (:gas, :left)])
+  today.heading = :east
+  _ = today.ride(:east)
+  expect today.deliver().job.cargo == :rice and today.clock == schedule.opening + 22
+  expect today.ground.map(each => each.job.cargo) == [:hens, :eggs]
+  expect today.load.jobs().map(each => each.cargo) == [:gas]
+}
+
+// What a buried item that's due at noon pays, if the bike sets off for it a square away.
+fn fare_leaving_at(minute: Int) -> Int {
+  var today = day_with([".."], [(:rice, :top), (:eggs, :top)])
+  today.clock = minute
+  _ = today.ride(:east)
+  today.deliver().paid
+}
+
+test "a delivery that the digging makes late pays half" {
+  expect fare_leaving_at(11 * 60 + 48) == 10 and fare_leaving_at(11 * 60 + 49) == 5
+}
+
+test "an offer is withdrawn once it's overdue" {
+  var today = day_with(["..."], [])
+  today.post(Job { ..job_for(:a, :eggs), due: schedule.opening + 2 })
+  _ = today.ride(:east)
+  expect today.offers.size == 1
+  _ = today.ride(:east)
+  expect today.offers.is_empty() and today.lost.size == 1
+}
