@@ -26,6 +26,7 @@ pub type Day {
   pub readonly deliveries: List<Delivery> = [],
   // Jobs that ended without a fare.
   pub readonly lost: List<Job> = [],
+  pub readonly spills: Size = 0,
 }
   // **Fit.** The whole load fits the square that the bike is in.
   claim fits(@load, @city.at(@spot))
@@ -35,6 +36,7 @@ pub type Day {
     every job: Job { times_held(self, job) == times_held(old self, job) }
   }
   claim every pub method except [deliver] { @deliveries == old @deliveries }
+  claim every pub method except [tip_over] { @spills == old @spills }
 
 spec fn times_held(day: Day, job: Job) -> Int {
   day.offers.count(each => each == job)
@@ -157,6 +159,64 @@ pub fn Day.deliver(edit self) -> Delivery {
   delivery = Delivery { job, time: @clock, paid }
   @deliveries.push(delivery)
   delivery
+}
+
+// Lifts off the newest item, so that it can be strapped somewhere else.
+pub fn Day.lift_newest(edit self) {
+  require not @load.items.is_empty()
+
+  claim @ground.size == old @ground.size + 1 and @clock == old @clock + 10
+
+  newest = @load.take_newest()
+  @set_down([newest])
+}
+
+// Sends the next loose item to the back of the line.
+pub fn Day.skip_loose(edit self) {
+  require not @ground.is_empty()
+
+  skipped = @ground.remove(0)
+  @ground.push(skipped)
+}
+
+// Whether the next loose item is still at the door that it came from.
+pub fn Day.can_hand_back(self) -> Bool {
+  @ground.first() is some(loose) and loose.job.from == @spot
+}
+
+// Leaves the next loose item behind. At its own door it goes back on offer, and anywhere else the
+// job is lost.
+pub fn Day.leave_loose(edit self) {
+  require not @ground.is_empty()
+
+  claim @ground == (old @ground)[1..]
+
+  is_still_on_offer = @can_hand_back() and @clock <= @ground[0].job.due
+  job = @ground.remove(0).job
+  if is_still_on_offer { @offers.push(job) } else { @lost.push(job) }
+}
+
+// Tries a move that tips the bike. It ends up in the same square, facing that way, with its load on
+// the ground. Returns the fragile jobs, which are lost.
+pub fn Day.tip_over(edit self, direction: Direction) -> List<Job> {
+  require @ground.is_empty(), @verdict(direction) is :tips
+
+  claim @spills == old @spills + 1 and @load.items.is_empty()
+
+  var broken = List<Job>()
+  while not @load.items.is_empty() {
+    @lift_newest()
+    if @ground[0].job.cargo.is_fragile {
+      job = @ground.remove(0).job
+      broken.push(job)
+      @lost.push(job)
+    }
+  }
+
+  @heading = direction
+  @spills += 1
+  @pass_time(schedule.righting_the_bike)
+  broken
 }
 
 // Charges for lifting these items off. The last one off will be the first back on.

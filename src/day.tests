@@ -59,3 +59,51 @@ test "an offer is withdrawn once it's overdue" {
   _ = today.ride(:east)
   expect today.offers.is_empty() and today.lost.size == 1
 }
+
+test "a move that would tip the bike isn't made" {
+  var today = day_with([".."], [(:hens, :left)])
+  before = today
+  expect today.ride(:east) == :tips and today == before
+}
+
+test "a spill breaks what's fragile, costs time, and leaves the bike facing the new way" {
+  var today = day_with([".."], [(:hens, :left), (:eggs, :top), (:rice, :top)])
+  expect today.tip_over(:east).map(each => each.cargo) == [:eggs]
+  expect today.clock == schedule.opening + 20 + 3 * 10 and today.spot.x == 0
+  expect today.ground.map(each => (each.job.cargo, each.side)) == [(:hens, :left), (:rice, :top)]
+  today.strap(:left)
+  today.strap(:top)
+  expect today.ride(:east) == :clear
+}
+
+test "delivering a counterweight leaves a load that has to be repacked" {
+  var today = day_with(["..."], [(:goat, :left), (:fridge, :right)])
+  _ = today.ride(:east)
+  _ = today.deliver()
+  expect today.verdict(each(Direction.east, :west)) == :tips
+  today.lift_newest()
+  today.strap(:top)
+  expect today.ride(:east) == :clear and today.clock == schedule.opening + 2 + 10 + 2
+}
+
+test "loose items can be strapped back in another order" {
+  var today = day_with([".."], [(:rice, :top), (:eggs, :top)])
+  today.lift_newest()
+  today.lift_newest()
+  today.skip_loose()
+  today.strap(:top)
+  today.strap(:top)
+  expect today.load.jobs().map(each => each.cargo) == [:eggs, :rice]
+}
+
+test "cargo that's left at its own door is on offer again, and anywhere else is lost" {
+  var at_door = day_with([".."], [(:hens, :top)])
+  var away = copy at_door
+  _ = away.ride(:east)
+  at_door.lift_newest()
+  at_door.leave_loose()
+  away.lift_newest()
+  away.leave_loose()
+  expect at_door.offers.size == 1 and at_door.lost.is_empty()
+  expect away.offers.is_empty() and away.lost.size == 1
+}

@@ -213,6 +213,17 @@ pub fn Pile.unload(edit self, index: Size) -> List<Item> {
   lifted
 }
 
+// Takes off the newest item, which nothing can be resting on.
+pub fn Pile.take_newest(edit self) -> Item {
+  require not @items.is_empty()
+
+  claim old @items == @items + [result]
+
+  newest = @items[@items.size - 1]
+  @take_off(@items.size - 1)
+  newest
+}
+
 // Returns what `unload` would have to lift, without lifting it.
 pub fn Pile.burying(self, index: Size) -> List<Item> {
   var rest = copy self
