@@ -1,22 +1,189 @@
 // The state of the whole game, and what each command does to it.
-import random
+import random { Rng }
 import ./chart { Chart }
-import ./day { Day }
+import ./day { Day, Delivery }
+import ./dispatch { Situation }
 import ./grid { Direction }
+import ./handling { Obstacle }
+import ./job { Job }
+import ./pile { Side }
+import ./schedule
 import ./streets
 
-pub type Command = arrow(Direction) | quit
+pub type Command = arrow(Direction) | act | lift | skip | leave | yes | no | quit
 
-pub type App { pub readonly seed: u32, pub readonly day: Day, pub readonly has_quit: Bool = false }
+pub type Question = tip(Direction) | give_up | quit
+
+// What the last command did, where the rest of the screen doesn't make that plain.
+pub type Notice =
+  | blocked(Obstacle)
+  | delivered(Delivery, lifted: Size)
+  | spilled(broken: List<Job>)
+  | withdrawn(Job)
+  | nothing_here
+  | nothing_to_lift
+
+pub type Phase = riding | packing | evening
+
+pub type App {
+  pub readonly seed: u32,
+  pub readonly day: Day,
+  // What each earlier day paid.
+  pub readonly past_earnings: List<Int> = [],
+  pub readonly question: Question? = none,
+  pub readonly notice: Notice? = none,
+  pub readonly has_quit: Bool = false,
+  chosen_side: Side? = none,
+  rng: Rng,
+}
 
 pub fn App.new(seed: u32) -> App {
   var rng = random.new(seed)
-  App { seed, day: Day.new(streets.lay_out(edit rng), Chart.new(), streets.depot) }
+  var game = App { seed, day: Day.new(streets.lay_out(edit rng), Chart.new(), streets.depot), rng }
+  game.fill_board()
+  game
 }
 
+// The day ends at closing time, or sooner if there's no more work.
+pub fn App.phase(self) -> Phase {
+  if not @day.has_work() or @day.clock >= schedule.closing { return :evening }
+  if @day.ground.is_empty() { :riding } else { :packing }
+}
+
+// The side that the next loose item would be strapped to.
+pub fn App.side(self) -> Side { @chosen_side else @day.ground[0].side }
+
 pub fn App.handle(edit self, command: Command) {
-  match command {
-    :arrow(direction) => _ = @day.ride(direction)
+  // **No surprise spills.** The bike tips only at a yes to a warning, and a warning only lasts
+  // until the next command.
+  claim if @day.spills > old @day.spills {
+    command is :yes and old @question is some(:tip(direction)) and @day.heading == direction
+  }
+
+  claim if @question is some(:tip(direction)) {
+    command == :arrow(direction) and @day.verdict(direction) is :tips
+  }
+
+  question = @question.take()
+  @notice = none
+  if question is some(asked) {
+    if command is :yes { return @agree_to(asked) }
+
+    // Anything else is a no, but a rider who's been warned can just steer another way.
+    if not (asked is :tip(_) and command is :arrow(_)) { return }
+  }
+
+  match @phase() {
+    :evening => @handle_evening(command)
+    _ if command is :quit => @question = :quit
+    :riding => @handle_riding(command)
+    :packing => @handle_packing(command)
+  }
+}
+
+fn App.agree_to(edit self, question: Question) {
+  match question {
+    :tip(direction) => @notice = :spilled(@day.tip_over(direction))
+    :give_up => @leave_loose()
     :quit => @has_quit = true
+  }
+
+  @fill_board()
+}
+
+fn App.handle_riding(edit self, command: Command) {
+  match command {
+    :arrow(direction) => @ride(direction)
+    :act => @use_door()
+    :lift => @lift()
+    :skip | :leave | :yes | :no | :quit => {}
+  }
+}
+
+fn App.handle_packing(edit self, command: Command) {
+  match command {
+    :arrow(:west) => @chosen_side = :left
+    :arrow(:north) => @chosen_side = :top
+    :arrow(:east) => @chosen_side = :right
+    :act => @strap()
+    :lift | :arrow(:south) => @lift()
+    :skip => {
+      @day.skip_loose()
+      @chosen_side = none
+    }
+    :leave | :no => if @day.can_hand_back() { @leave_loose() } else { @question = :give_up }
+    :yes | :quit => {}
+  }
+}
+
+// Space doesn't start the next day, so that a hurried last delivery can't skip the results.
+fn App.handle_evening(edit self, command: Command) {
+  if command is :quit | :no { @has_quit = true }
+  if command is :yes {
+    @past_earnings.push(@day.earnings())
+    @day = Day.new(@day.city, @day.chart, streets.depot)
+    @chosen_side = none
+    @fill_board()
+  }
+}
+
+fn App.ride(edit self, direction: Direction) {
+  lost_before = @day.lost.size
+  match @day.ride(direction) {
+    :blocked(obstacle) => @notice = :blocked(obstacle)
+    :tips => @question = :tip(direction)
+    :clear => {
+      if @day.lost.get(lost_before) is some(job) { @notice = :withdrawn(job) }
+      @fill_board()
+    }
+  }
+}
+
+fn App.use_door(edit self) {
+  if @day.wanted_here() is not none {
+    delivery = @day.deliver()
+    @notice = :delivered(delivery, @day.ground.size)
+    @fill_board()
+  } else if @day.offer_here() is not none {
+    @day.pick_up()
+  } else {
+    @notice = :nothing_here
+  }
+}
+
+fn App.lift(edit self) {
+  if @day.load.items.is_empty() {
+    @notice = :nothing_to_lift
+    return
+  }
+
+  @day.lift_newest()
+  @chosen_side = none
+  @fill_board()
+}
+
+fn App.strap(edit self) {
+  @day.strap(@side()) catch obstacle {
+    @notice = :blocked(obstacle)
+    return
+  }
+
+  @chosen_side = none
+}
+
+fn App.leave_loose(edit self) {
+  @day.leave_loose()
+  @chosen_side = none
+  @fill_board()
+}
+
+fn App.fill_board(edit self) {
+  claim identical(self, App { ..old self, day: @day, rng: @rng })
+  claim @day.spills == old @day.spills and @day.heading == old @day.heading
+
+  loop {
+    situation = Situation { rider: @day.spot, now: @day.clock, open: @day.open_jobs() }
+    job = dispatch.next_job(edit @rng, @day.city, situation) else return
+    @day.post(job)
   }
 }

@@ -56,6 +56,8 @@ pub fn Day.new(take town: City, take chart: Chart, spot: Spot) -> Day {
 
 pub fn Day.earnings(self) -> Int { @deliveries.sum(each => each.paid) }
 
+pub fn Day.has_work(self) -> Bool { @offers.size + @ground.size + @load.items.size > 0 }
+
 // In the order of their letters.
 pub fn Day.open_jobs(self) -> List<Job> {
   (@offers + @ground.map(each => each.job) + @load.jobs()).sorted_by(each => Int(each.tag))
@@ -201,7 +203,7 @@ pub fn Day.leave_loose(edit self) {
 pub fn Day.tip_over(edit self, direction: Direction) -> List<Job> {
   require @ground.is_empty(), @verdict(direction) is :tips
 
-  claim @spills == old @spills + 1 and @load.items.is_empty()
+  claim @spills == old @spills + 1 and @load.items.is_empty() and @heading == direction
 
   var broken = List<Job>()
   while not @load.items.is_empty() {

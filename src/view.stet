@@ -23,6 +23,12 @@ fn command_for(key: Key) -> Command? {
     :right | :char('d' | 'l') => :arrow(:east)
     :down | :char('s' | 'j') => :arrow(:south)
     :left | :char('a' | 'h') => :arrow(:west)
+    :enter | :char(' ') => :act
+    :char('r') => :lift
+    :tab => :skip
+    :char('x') => :leave
+    :char('y') => :yes
+    :escape | :char('n') => :no
     :char('q') => :quit
     else => none
   }
