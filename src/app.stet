@@ -6,7 +6,7 @@ import ./dispatch { Situation }
 import ./grid { Direction }
 import ./handling { Obstacle }
 import ./job { Job }
-import ./pile { Side }
+import ./pile { Pile, Side }
 import ./schedule
 import ./streets
 
@@ -52,6 +52,11 @@ pub fn App.phase(self) -> Phase {
 
 // The side that the next loose item would be strapped to.
 pub fn App.side(self) -> Side { @chosen_side else @day.ground[0].side }
+
+// While an item is being strapped on, the screen shows the load as it would be.
+pub fn App.shown_load(self) -> Pile {
+  if @phase() is :packing { @day.load_with(@side()) } else { @day.load }
+}
 
 pub fn App.handle(edit self, command: Command) {
   // **No surprise spills.** The bike tips only at a yes to a warning, and a warning only lasts

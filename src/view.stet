@@ -2,6 +2,7 @@
 import extra/term_ui as ui
 import extra/tui { Key }
 import ./app { App, Command }
+import ./load_view
 import ./map_view
 
 // This runs again after every event, so the state changes only inside the key handler.
@@ -14,7 +15,10 @@ pub fn show(edit game: App) {
     true
   })
 
-  ui.canvas((edit frame) => frame.put_frame(0, 1, map_view.draw(game.day)))
+  ui.canvas((edit frame) => {
+    frame.put_frame(0, 1, map_view.draw(game.day))
+    frame.put_frame(map_view.width + 2, 1, load_view.draw(game.shown_load()))
+  })
 }
 
 fn command_for(key: Key) -> Command? {
