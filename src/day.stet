@@ -157,8 +157,7 @@ pub fn Day.deliver(edit self) -> Delivery {
   job = @load.items[index].job
   lifted = @load.unload(index)
   @set_down(lifted)
-  paid = if @clock <= job.due { job.fare } else { job.fare / 2 }
-  delivery = Delivery { job, time: @clock, paid }
+  delivery = Delivery { job, time: @clock, paid: job.fare_at(@clock) }
   @deliveries.push(delivery)
   delivery
 }

@@ -27,3 +27,8 @@ pub fn Tag.letter(self) -> Text { @name.upper_ascii() }
 
 // `due` is in minutes since midnight, and `fare` in dollars.
 pub data Job { tag: Tag, cargo: Cargo, from: Spot, to: Spot, fare: Size, due: Int }
+
+// A late delivery pays half, rounded down.
+pub fn Job.fare_at(self, time: Int) -> Size {
+  if time <= @due { @fare } else { @fare / 2 }
+}

@@ -3,10 +3,14 @@ import extra/tui { Frame, Style }
 import ./city { Terrain }
 import ./day { Day }
 import ./grid { Direction, Spot }
+import ./handling
+import ./palette
+import ./pile { Pile }
 
 pub const width = 2 * city.columns
 
 const fog: (Text, Style) = ("░░", Style { color: :numbered(238) })
+const bike_style = Style { bold: true, reverse: true }
 const roof_colors: [u8; 4] = [95, 131, 137, 138]
 
 table bike_mark(heading: Direction) -> Str {
@@ -16,33 +20,55 @@ table bike_mark(heading: Direction) -> Str {
   :west  => "<="
 }
 
-pub fn draw(today: Day) -> Frame {
+// The signs are colored by whether `load` would fit them.
+pub fn draw(today: Day, load: Pile) -> Frame {
   var frame = Frame.new((width, city.rows))
   for spot in city.spots() {
-    (mark, style) = if today.chart.has(spot) {
-      terrain_mark(today.city.at(spot), spot)
+    (text, style) = if today.chart.has(spot) {
+      terrain_mark(today.city.at(spot), spot, load)
     } else {
       fog
     }
 
-    frame.put(2 * spot.x, spot.y, mark, style)
+    mark(edit frame, spot, text, style)
   }
 
-  bike_style = Style { bold: true, reverse: true }
-  frame.put(2 * today.spot.x, today.spot.y, bike_mark(today.heading), bike_style)
+  for job in today.open_jobs() {
+    if today.offers.has(job) {
+      mark(edit frame, job.from, "+{job.tag.letter()}", palette.job_block(job.tag))
+      mark(edit frame, job.to, "⌂{job.tag.name}", palette.job_text(job.tag))
+    } else {
+      mark(edit frame, job.to, "⌂{job.tag.letter()}", palette.job_block(job.tag))
+    }
+  }
+
+  for direction in Direction.all {
+    if today.ground.is_empty() and today.verdict(direction) is :tips {
+      mark(edit frame, today.spot.next(direction), "!!", palette.alarm)
+    }
+  }
+
+  mark(edit frame, today.spot, bike_mark(today.heading), bike_style)
   frame
 }
 
-fn terrain_mark(terrain: Terrain, spot: Spot) -> (Text, Style) {
-  sign = Style { color: :green }
+fn mark(edit frame: Frame, spot: Spot, text: Str, style: Style) {
+  frame.put(2 * spot.x, spot.y, text, style)
+}
+
+fn terrain_mark(terrain: Terrain, spot: Spot, load: Pile) -> (Text, Style) {
   match terrain {
     :building => ("██", Style { color: :numbered(roof_color(spot)) })
     :canal => ("≈≈", Style { color: :numbered(117), background: :numbered(24) })
-    :avenue => ("··", Style { dim: true })
-    :lane => ("  ", Style {})
-    :alley(gap) => ("↔{gap}", sign)
-    :arch(headroom) => ("∩{headroom}", sign)
+    :avenue => ("··", palette.faint)
+    :lane => ("  ", palette.plain)
+    :alley(gap) => ("↔{gap}", sign_style(terrain, load))
+    :arch(headroom) => ("∩{headroom}", sign_style(terrain, load))
   }
+}
+
+fn sign_style(terrain: Terrain, load: Pile) -> Style {
+  if handling.obstacle(load, terrain) is none { palette.good } else { palette.alarm }
 }
 
 // Neighboring squares share a color, so that they look like one house.

@@ -1,9 +1,16 @@
 // Lays out the screen, and turns keys into commands.
 import extra/term_ui as ui
-import extra/tui { Key }
+import extra/tui { Frame, Key, Style }
 import ./app { App, Command }
+import ./board_view
+import ./city
 import ./load_view
 import ./map_view
+import ./schedule
+
+const columns = 80
+const rows = 24
+const side_column = map_view.width + 2
 
 // This runs again after every event, so the state changes only inside the key handler.
 pub fn show(edit game: App) {
@@ -15,10 +22,27 @@ pub fn show(edit game: App) {
     true
   })
 
-  ui.canvas((edit frame) => {
-    frame.put_frame(0, 1, map_view.draw(game.day))
-    frame.put_frame(map_view.width + 2, 1, load_view.draw(game.shown_load()))
-  })
+  ui.canvas((edit frame) => frame.put_frame(0, 0, draw(game)))
+}
+
+fn draw(game: App) -> Frame {
+  var frame = Frame.new((columns, rows))
+  load = game.shown_load()
+  draw_heading(edit frame, game)
+  frame.put_frame(0, 1, map_view.draw(game.day, load))
+  frame.put_frame(0, 1 + city.rows, board_view.draw(game.day, load))
+  frame.put_frame(side_column, 1, load_view.draw(load))
+  frame
+}
+
+fn draw_heading(edit frame: Frame, game: App) {
+  today = game.day
+  time = schedule.time_text(today.clock)
+  mapped = today.chart.percent_mapped(today.city)
+  title = " Room for One Sofa   City {game.seed}, {mapped}% mapped"
+  progress = "Day {game.past_earnings.size + 1}  {time}  Fares ${today.earnings()} "
+  frame.put(0, 0, title.pad_end(columns), Style { reverse: true })
+  frame.put(columns - progress.size, 0, progress, Style { reverse: true, bold: true })
 }
 
 fn command_for(key: Key) -> Command? {

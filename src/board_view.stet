@@ -1,0 +1,61 @@
+// Lists the open jobs, one to a row.
+import extra/tui { Frame, Style }
+import ./day { Day }
+import ./job { Job, Tag }
+import ./map_view
+import ./palette
+import ./pile { Pile }
+import ./schedule
+
+// A deadline this many minutes away is highlighted.
+const soon = 30
+
+const kilograms_per_weight = 10
+
+// `load` is the pile that the rest of the screen shows.
+pub fn draw(today: Day, load: Pile) -> Frame {
+  var frame = Frame.new((map_view.width, Tag.all.size))
+  for job in today.open_jobs() {
+    row = Int(job.tag)
+    cargo = job.cargo
+    is_waiting = today.offers.has(job)
+    kilograms = cargo.weight * kilograms_per_weight
+    frame.put(
+      0,
+      row,
+      "{job.tag.letter()} ",
+      if is_waiting { palette.job_text(job.tag) } else { palette.job_block(job.tag) },
+    )
+    frame.put(3, row, cargo.title, palette.job_text(job.tag))
+    frame.put(15, row, "↔{cargo.width} ∩{cargo.height} {kilograms}kg", palette.plain)
+    frame.put(26, row, "${job.fare_at(today.clock)}".pad_start(3), palette.strong)
+    (deadline, deadline_style) = deadline_for(job, today.clock)
+    frame.put(30, row, deadline, deadline_style)
+    (status, status_style) = if is_waiting {
+      ("waiting", palette.faint)
+    } else {
+      status_in(load, job)
+    }
+
+    frame.put(39, row, status, status_style)
+  }
+
+  frame
+}
+
+fn deadline_for(job: Job, now: Int) -> (Text, Style) {
+  if now > job.due { return ("late!", palette.bad) }
+  (
+    "by {schedule.time_text(job.due)}",
+    if job.due - now <= soon { palette.caution } else { palette.plain },
+  )
+}
+
+fn status_in(load: Pile, job: Job) -> (Text, Style) {
+  index = load.jobs().find(job) else return ("on ground", palette.caution)
+  above = load.burying(index)
+  if above.is_empty() { return ("aboard", palette.good) }
+  ("under {letters(above.map(item => item.job))}", palette.caution)
+}
+
+pub fn letters(jobs: [Job]) -> Text { jobs.map(each => each.tag.letter()).sorted().join("") }
