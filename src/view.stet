@@ -3,10 +3,13 @@ import extra/term_ui as ui
 import extra/tui { Frame, Key, Style }
 import ./app { App, Command }
 import ./board_view
+import ./choices_view
 import ./city
 import ./load_view
 import ./map_view
+import ./palette
 import ./schedule
+import ./wording
 
 const columns = 80
 const rows = 24
@@ -32,6 +35,16 @@ fn draw(game: App) -> Frame {
   frame.put_frame(0, 1, map_view.draw(game.day, load))
   frame.put_frame(0, 1 + city.rows, board_view.draw(game.day, load))
   frame.put_frame(side_column, 1, load_view.draw(load))
+  choices = if game.phase() is :packing {
+    choices_view.draw_sides(game.day, game.side())
+  } else {
+    choices_view.draw_moves(game.day)
+  }
+
+  frame.put_frame(side_column, 1 + load_view.height, choices)
+  (message, style) = wording.message(game)
+  frame.put(0, rows - 2, message, style)
+  frame.put(0, rows - 1, wording.keys(game), palette.faint)
   frame
 }
 

@@ -1,0 +1,27 @@
+import ./sketch { day_with, job_for }
+
+fn rows_of(frame: Frame) -> List<Text> { frame.text().lines()[1..].map(line => copy line.trim()) }
+
+test "each way to ride says what would happen" {
+  expect rows_of(draw_moves(day_with(["..", "3"], [(:hens, :left)])))[..5] == [
+    "Corners are tight here",
+    "↑ no road",
+    "→ WILL TIP THE BIKE",
+    "↓ too wide for ↔3",
+    "← no road",
+  ]
+}
+
+test "each place to strap an item says what it would do to the load" {
+  var today = day_with([".."], [(:hens, :top), (:cake, :top), (:gas, :right)])
+  today.post(job_for(:d, :fridge))
+  today.pick_up()
+  expect rows_of(draw_sides(today, :top))[..6] == [
+    "← left  ↔5 ∩6  19 left",
+    "lopsided",
+    "↑ top   ↔3 ∩10  9 right",
+    "too tall for ∩9",
+    "→ right ↔5 ∩6  51 right",
+    "topples, buries C",
+  ]
+}
