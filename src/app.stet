@@ -10,7 +10,7 @@ import ./pile { Pile, Side }
 import ./schedule
 import ./streets
 
-pub type Command = arrow(Direction) | act | lift | skip | leave | yes | no | quit
+pub type Command = arrow(Direction) | act | lift | skip | leave | yes | no | help | quit
 
 pub type Question = tip(Direction) | give_up | quit
 
@@ -32,6 +32,7 @@ pub type App {
   pub readonly past_earnings: List<Int> = [],
   pub readonly question: Question? = none,
   pub readonly notice: Notice? = none,
+  pub readonly shows_help: Bool = false,
   pub readonly has_quit: Bool = false,
   chosen_side: Side? = none,
   rng: Rng,
@@ -78,6 +79,11 @@ pub fn App.handle(edit self, command: Command) {
     if not (asked is :tip(_) and command is :arrow(_)) { return }
   }
 
+  if @shows_help or command is :help {
+    @shows_help = not @shows_help
+    if command is not :quit { return }
+  }
+
   match @phase() {
     :evening => @handle_evening(command)
     _ if command is :quit => @question = :quit
@@ -101,7 +107,7 @@ fn App.handle_riding(edit self, command: Command) {
     :arrow(direction) => @ride(direction)
     :act => @use_door()
     :lift => @lift()
-    :skip | :leave | :yes | :no | :quit => {}
+    :skip | :leave | :yes | :no | :help | :quit => {}
   }
 }
 
@@ -117,7 +123,7 @@ fn App.handle_packing(edit self, command: Command) {
       @chosen_side = none
     }
     :leave | :no => if @day.can_hand_back() { @leave_loose() } else { @question = :give_up }
-    :yes | :quit => {}
+    :yes | :help | :quit => {}
   }
 }
 

@@ -38,8 +38,13 @@ fn run_on_screen(edit app: App) -> ui.Ending {
 fn main() -> u8 {
   options = cli.read<Options>("sofa") catch e { return cli.report(e) }
   var app = App.new(options.city else u32(Random.below(random_cities)))
+  app.handle(:help)
   ending = run_on_screen(edit app) catch e {
     return io.report(1, "sofa: can't use the terminal: {e}")
+  }
+
+  for index, earnings in app.past_earnings + [app.day.earnings()] {
+    Console.print("City {app.seed}, day {index + 1}: ${earnings}")
   }
 
   match ending {

@@ -13,10 +13,10 @@ with Env = FakeEnv.new(),
 test "q and y quit, and the terminal is put back" {
   // If the q were lost, the program would rightly keep running.
   run_as_written()
-  Stdin.after(1s, "d")
+  Stdin.after(1s, " d")
   Stdin.after(2s, "qy")
   expect main() == 0 and Terminal.mode is :normal
-  expect Stdout.out.contains("=>")
+  expect Stdout.out.contains("=>") and Stdout.out.contains(", day 1: $0")
 }
 
 test "Ctrl-C isn't a success" {

@@ -7,6 +7,7 @@ import ./choices_view
 import ./city
 import ./load_view
 import ./map_view
+import ./pages
 import ./palette
 import ./schedule
 import ./wording
@@ -15,8 +16,25 @@ const columns = 80
 const rows = 24
 const side_column = map_view.width + 2
 
-// This runs again after every event, so the state changes only inside the key handler.
+// This runs again after every event, so the state changes only inside a key handler.
 pub fn show(edit game: App) {
+  ui.with_size((width, height) => {
+    if width >= columns and height >= rows {
+      handle_keys(edit game)
+      ui.canvas(
+        (edit frame) => frame.put_frame((width - columns) / 2, (height - rows) / 2, draw(game))
+      )
+    } else {
+      // The game is paused, since a warning could be out of sight.
+      ui.text(
+        "Room for One Sofa needs {columns} columns and {rows} rows, and this window has {width} and {height}. Make it larger, or press q to quit."
+      )
+      if ui.is_pressed(:char('q')) { ui.quit() }
+    }
+  })
+}
+
+fn handle_keys(edit game: App) {
   ui.intercept_keys(event => {
     :key(key, :plain) = event else return false
     command = command_for(key) else return false
@@ -24,14 +42,24 @@ pub fn show(edit game: App) {
     if game.has_quit { ui.quit() }
     true
   })
-
-  ui.canvas((edit frame) => frame.put_frame(0, 0, draw(game)))
 }
 
 fn draw(game: App) -> Frame {
   var frame = Frame.new((columns, rows))
-  load = game.shown_load()
   draw_heading(edit frame, game)
+  if game.shows_help {
+    pages.draw_help(edit frame)
+  } else if game.phase() is :evening {
+    pages.draw_results(edit frame, game)
+  } else {
+    draw_street(edit frame, game)
+  }
+
+  frame
+}
+
+fn draw_street(edit frame: Frame, game: App) {
+  load = game.shown_load()
   frame.put_frame(0, 1, map_view.draw(game.day, load))
   frame.put_frame(0, 1 + city.rows, board_view.draw(game.day, load))
   frame.put_frame(side_column, 1, load_view.draw(load))
@@ -45,7 +73,6 @@ fn draw(game: App) -> Frame {
   (message, style) = wording.message(game)
   frame.put(0, rows - 2, message, style)
   frame.put(0, rows - 1, wording.keys(game), palette.faint)
-  frame
 }
 
 fn draw_heading(edit frame: Frame, game: App) {
@@ -70,6 +97,7 @@ fn command_for(key: Key) -> Command? {
     :char('x') => :leave
     :char('y') => :yes
     :escape | :char('n') => :no
+    :char('?') => :help
     :char('q') => :quit
     else => none
   }

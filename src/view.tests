@@ -2,8 +2,8 @@
 import ./grid { Spot }
 
 // Types the keys, and returns the text on the screen.
-fn screen_after(edit game: App, keys: Str) -> Text {
-  var session = ui.Session.new((80, 24))
+fn screen_after(edit game: App, keys: Str, size: (Int, Int) = (80, 24)) -> Text {
+  var session = ui.Session.new(size)
   session.send_keys(keys)
   frame = session.render((edit provider) => with ui.View = edit provider { show(edit game) })
   frame.text()
@@ -19,4 +19,31 @@ test "riding maps more of the city" {
   var game = App.new(1)
   fog_at_first = screen_after(edit game, "").count("░")
   expect 0 < screen_after(edit game, "dddd").count("░") < fog_at_first
+}
+
+test "? shows the help, and the key that closes it doesn't move the bike" {
+  var game = App.new(1)
+  expect screen_after(edit game, "?").contains("at 10 minutes an item")
+  expect screen_after(edit game, "d").contains("sofa") and game.day.spot == Spot { x: 13, y: 7 }
+}
+
+test "a window that's too small pauses the game" {
+  var game = App.new(1)
+  expect screen_after(edit game, "d", each((79, 24), (80, 23))).contains("needs 80 columns")
+  expect game.day.spot == Spot { x: 13, y: 7 }
+}
+
+test "a large window has the game in its middle" {
+  var game = App.new(1)
+  expect screen_after(edit game, "", (100, 30)).lines()[3].starts_with("{" ".repeat(11)}Room for")
+}
+
+test "the results follow the last move of the day" {
+  var game = App.new(1)
+  while game.phase() is :riding {
+    game.handle(:arrow(if game.day.heading is :east { :west } else { :east }))
+  }
+
+  expect screen_after(edit game, " ").contains("The day's fares came to $0.")
+  expect screen_after(edit game, "y").contains("Day 2  08:00")
 }

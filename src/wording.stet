@@ -41,8 +41,8 @@ pub fn message(game: App) -> (Text, Style) {
 pub fn keys(game: App) -> Str {
   if game.question is not none { return "y yes   n no" }
   match game.phase() {
-    :riding => "arrows ride   Space pick up or deliver   r repack   q quit"
-    :packing => "←↑→ choose   Space strap   Tab next item   ↓ lift one off   x leave it"
+    :riding => "arrows ride   Space pick up or deliver   r repack   ? help   q quit"
+    :packing => "←↑→ choose   Space strap   Tab next item   ↓ lift one off   x leave it   ? help"
     :evening => "y ride again tomorrow   q quit"
   }
 }

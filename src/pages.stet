@@ -1,0 +1,88 @@
+// The pages of text that cover the game: how to play, and the day's results.
+import extra/tui { Frame, Run }
+import ./app { App }
+import ./handling { max_lean, max_steady_lean }
+import ./palette
+import ./schedule
+import ./wording
+
+const help_text = """
+  You ride a motorbike taxi, and you carry whatever people want moved. Earn all
+  you can by {schedule.time_text(schedule.closing)}. The way to do that is to take several jobs at once.
+
+  Strap each pickup to the left, right or top of the pile. The top makes it
+  taller and buries things. A side makes it wider, and makes it lean.
+
+  Digging   To unload something, you lift off all that rests on it or hangs
+            from it, at {schedule.per_item_lifted} minutes an item. Riding a square takes {schedule.per_square}.
+  Leaning   Past a lean of {max_steady_lean}, you can only turn tightly toward the heavy side.
+            Past {max_lean}, any move tips the bike. You're always warned first.
+  Fares     A late delivery pays half. A spill breaks anything fragile.
+  """
+
+pub fn draw_help(edit frame: Frame) {
+  for row, line in help_text.lines() { frame.put(1, 2 + row, line, palette.plain) }
+  legend = [
+    (Run { text: "+A", style: palette.job_block(:a) }, "pick up job A here"),
+    (Run { text: "⌂A", style: palette.job_block(:a) }, "deliver it here (⌂a until then)"),
+    (Run { text: "↔4", style: palette.good }, "an alley, for loads up to 4 wide"),
+    (Run { text: "∩5", style: palette.good }, "an arch, for loads up to 5 high"),
+    (Run { text: "∩3", style: palette.alarm }, "your load won't fit"),
+    (Run { text: "··", style: palette.faint }, "room to turn wide, either way"),
+    (Run { text: "!!", style: palette.alarm }, "riding there would tip the bike"),
+    (Run { text: "░░", style: palette.faint }, "not mapped yet"),
+  ]
+  for row, (mark, meaning) in legend {
+    frame.put_row(1, 14 + row, [mark, Run { text: " {meaning}" }])
+  }
+
+  keys = [
+    ("arrows", "ride, or choose a side"),
+    ("", "(or WASD, or HJKL)"),
+    ("Space", "pick up, strap on or deliver"),
+    ("r", "lift off the newest item"),
+    ("Tab", "strap another item first"),
+    ("x", "leave an item behind"),
+    ("?", "show this page"),
+    ("q", "quit"),
+  ]
+  for row, (key, meaning) in keys {
+    frame.put(41, 14 + row, key, palette.strong)
+    frame.put(49, 14 + row, meaning, palette.plain)
+  }
+
+  frame.put(1, frame.rows - 1, "Press Space to ride.", palette.strong)
+}
+
+const receipts_per_column = 12
+
+pub fn draw_results(edit frame: Frame, game: App) {
+  today = game.day
+  frame.put(1, 2, "The day's fares came to ${today.earnings()}.", palette.strong)
+
+  for index, delivery in today.deliveries {
+    is_late = delivery.time > delivery.job.due
+    paid = "${delivery.paid}".pad_start(3)
+    line = "{schedule.time_text(delivery.time)} {delivery.job.cargo.title.pad_end(11)} {paid}{if is_late { " late" } else { "" }}"
+    frame.put(
+      1 + 26 * (index / receipts_per_column),
+      5 + index % receipts_per_column,
+      line,
+      if is_late { palette.caution } else { palette.plain },
+    )
+  }
+
+  undelivered = today.load.items.size + today.ground.size
+  frame.put(
+    1,
+    18,
+    "Delivered {today.deliveries.size}   Still with you {undelivered}   Missed or lost {today.lost.size}   Spills {today.spills}",
+    palette.plain,
+  )
+  if game.past_earnings.max() is some(best) {
+    frame.put(1, 19, "Your best day before this one paid ${best}.", palette.plain)
+  }
+
+  frame.put(1, 21, "Tomorrow there'll be new jobs, and you'll remember the streets.", palette.faint)
+  frame.put(1, frame.rows - 1, wording.keys(game), palette.faint)
+}
