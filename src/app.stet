@@ -193,7 +193,8 @@ fn App.fill_board(edit self) {
   claim @day.spills == old @day.spills and @day.heading == old @day.heading
 
   loop {
-    situation = Situation { rider: @day.spot, now: @day.clock, open: @day.open_jobs() }
+    open = @day.open_jobs()
+    situation = Situation { rider: @day.spot, now: @day.clock, open, waiting: @day.offers }
     job = dispatch.next_job(edit @rng, @day.city, situation) else return
     @day.post(job)
   }

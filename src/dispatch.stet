@@ -8,23 +8,28 @@ import ./pile { Pile }
 import ./schedule
 
 // In squares, by the best route that the cargo fits.
-const shortest_trip = 8
-const longest_trip = 28
+const shortest_trip = 14
+const longest_trip = 36
 
 // A job allows between these many minutes more than it would take by itself, until closing time.
-const least_slack = 60
-const most_slack = 160
+const least_slack = 90
+const most_slack = 200
+
+// Most jobs start and end close to where a waiting one does, which is what makes it pay to combine
+// them.
+const companion_chance = 0.7
+const neighborhood = 6
 
 const pickups_to_try = 12
 const sofa_chance = 0.2
 
-// Where the rider is, when, and with which jobs open.
-pub data Situation { rider: Spot, now: Int, open: List<Job> }
+// Where the rider is, when, and with which jobs open. Those in `waiting` haven't been picked up.
+pub data Situation { rider: Spot, now: Int, open: [Job], waiting: [Job] }
 
 // Returns a job that an empty bike could do on time, with a letter, a cargo and addresses that no
 // open job has. It's none if the board is full, or no job was found that could be done today.
 pub fn next_job(edit rng: Rng, town: City, situation: Situation) -> Job? {
-  Situation { rider, now, open } = situation
+  Situation { rider, now, open, waiting } = situation
   tag = try Tag.all.first_where(each => not open.any(other => other.tag == each))
   cargo = try choose_cargo(edit rng, situation)
   addresses = city.junctions().filter(spot => {
@@ -32,7 +37,8 @@ pub fn next_job(edit rng: Rng, town: City, situation: Situation) -> Job? {
   })
 
   approaches = distances(town, Pile.new(), rider)
-  for from in rng.sample(addresses, pickups_to_try) {
+  companion = if rng.chance(companion_chance) { rng.choice(waiting) } else { none }
+  for from in by_preference(edit rng, addresses, companion?.from).first_items(pickups_to_try) {
     approach = approaches.get(from) else continue
     draft = Job { tag, cargo, from, to: from, fare: 0, due: now }
     var load = Pile.new()
@@ -44,13 +50,23 @@ pub fn next_job(edit rng: Rng, town: City, situation: Situation) -> Job? {
         and arrival(now, approach, trip) < schedule.closing
     })
 
-    to = rng.choice(destinations) else continue
+    to = by_preference(edit rng, destinations, companion?.to).first() else continue
     due = arrival(now, approach, trips[to]) + rng.between(least_slack, most_slack)
     fare = cargo.base_fare + trips[to] / 3
     return Job { ..draft, to, fare, due: min(due.round_up(10), schedule.closing) }
   }
 
   none
+}
+
+// Shuffles the addresses, and then puts those in the neighborhood of `near` first.
+fn by_preference(edit rng: Rng, take addresses: List<Spot>, near: Spot?) -> List<Spot> {
+  rng.shuffle(edit addresses)
+  if near is some(center) {
+    addresses.sort_by(address => address.blocks_to(center) / neighborhood)
+  }
+
+  addresses
 }
 
 // The rider may have to turn back at the start of each leg.

@@ -4,9 +4,12 @@ import ./streets
 fn board(seed: u32, now: Int) -> List<Job> {
   var rng = random.new(seed)
   town = streets.lay_out(edit rng)
-  var situation = Situation { rider: streets.depot, now, open: [] }
-  while next_job(edit rng, town, situation) is some(found) { situation.open.push(found) }
-  situation.open
+  var jobs = List<Job>()
+  loop {
+    situation = Situation { rider: streets.depot, now, open: jobs, waiting: jobs }
+    found = next_job(edit rng, town, situation) else return jobs
+    jobs.push(found)
+  }
 }
 
 test "the day opens with six different jobs, and one is a sofa" (seed: u32) {

@@ -22,6 +22,9 @@ pub fn Direction.turn_to(self, toward: Direction) -> Turn {
   Turn.all[(Int(toward) - Int(self)).floor_mod(4)]
 }
 
+// How many squares apart two spots would be if there were no buildings.
+pub fn Spot.blocks_to(self, other: Spot) -> Int { (@x - other.x).abs() + (@y - other.y).abs() }
+
 pub fn Spot.next(self, direction: Direction) -> Spot {
   Spot { x: @x + direction.dx, y: @y + direction.dy }
 }

@@ -1,0 +1,118 @@
+// A robot that plays whole days by the player's own commands. It knows the whole map.
+import ./app { App }
+import ./city { City }
+import ./grid { Direction, Spot }
+import ./handling
+import ./job { Job }
+import ./pile { Pile, Side }
+
+// The shortest moves to each spot that can be reached without a spill.
+fn routes(town: City, load: Pile, from: Spot, facing: Direction) -> Map<Spot, List<Direction>> {
+  var found = Map<Spot, List<Direction>>(), seen = Set<(Spot, Direction)>()
+  var pending = Deque<(Spot, Direction, List<Direction>)>()
+  pending.push_back((from, facing, []))
+  while pending.pop_front() is some((spot, heading, moves)) {
+    if not found.has(spot) { found[spot] = moves }
+    for direction in Direction.all {
+      next = spot.next(direction)
+      if town.at(next).is_road()
+          and not seen.has((next, direction))
+          and handling.judge(load, town.at(spot), heading.turn_to(direction), town.at(next))
+            is :clear {
+        seen.add((next, direction))
+        pending.push_back((next, direction, moves + [direction]))
+      }
+    }
+  }
+
+  found
+}
+
+fn routes_with(game: App, load: Pile) -> Map<Spot, List<Direction>> {
+  routes(game.day.city, load, game.day.spot, game.day.heading)
+}
+
+pub fn ride_to(edit game: App, goal: Spot) {
+  moves = routes_with(game, game.day.load).get(goal) else panic("there's a way there")
+  for direction in moves { game.handle(:arrow(direction)) }
+}
+
+pub fn strap(edit game: App, side: Side) {
+  game.handle(:arrow(match side {
+    :left => :west
+    :top => :north
+    :right => :east
+  }))
+
+  game.handle(:act)
+}
+
+pub fn give_up_next(edit game: App) {
+  game.handle(:leave)
+  if game.question is not none { game.handle(:yes) }
+}
+
+// Roughly how many squares' worth of riding and digging are left with the next item on that side.
+// It's none if some address couldn't be reached.
+fn effort(game: App, side: Side) -> Int? {
+  load = game.day.load_with(side)
+  if handling.obstacle(load, game.day.city.at(game.day.spot)) is not none { return none }
+  ways = routes_with(game, load)
+  var total = 0
+  for index, item in load.items {
+    trip = (try ways.get(item.job.to)).size
+    for above in load.burying(index) {
+      if (try ways.get(above.job.to)).size > trip { total += 5 }
+    }
+
+    total += trip
+  }
+
+  total
+}
+
+// Plays until the evening, always heading for the nearest door. It has at most `capacity` jobs
+// aboard, and only adds one that's going its way.
+pub fn work_all_day(edit game: App, capacity: Int) {
+  var declined = List<Job>()
+  while game.phase() is not :evening {
+    if game.phase() is :packing {
+      best = Side.all
+        .filter_map(side => effort(game, side).map(cost => (cost, side)))
+        .min_by(pair => pair.0)
+      if best is some((_, side)) {
+        strap(edit game, side)
+      } else {
+        declined.push(game.day.ground[0].job)
+        give_up_next(edit game)
+      }
+    } else {
+      visit_nearest_door(edit game, capacity, declined)
+      if game.notice is some(:delivered(_, _)) { declined.clear() }
+    }
+  }
+}
+
+fn visit_nearest_door(edit game: App, capacity: Int, declined: [Job]) {
+  aboard = game.day.load.jobs()
+  ways = routes_with(game, game.day.load)
+  pickups = game.day.offers.filter(offer => {
+    is_on_the_way = ways.get(offer.from) is some(way)
+      and way.size <= 8
+      and aboard.all(each => each.to.blocks_to(offer.to) <= 8)
+    aboard.size < capacity and not declined.has(offer) and (aboard.is_empty() or is_on_the_way)
+  })
+
+  doors = aboard.map(each => each.to) + pickups.map(each => each.from)
+  if doors.filter(door => ways.has(door)).min_by(door => ways[door].size) is some(door) {
+    ride_to(edit game, door)
+    game.handle(:act)
+  } else if aboard.is_empty() {
+    panic("an empty bike can reach every offer, and take it")
+  } else {
+    game.handle(:lift)
+    if game.phase() is :packing and Side.all.all(side => effort(game, side) is none) {
+      give_up_next(edit game)
+    }
+  }
+}
