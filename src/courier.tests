@@ -7,7 +7,7 @@ import ./job { Job }
 import ./pile { Pile, Side }
 
 // The shortest moves to each spot that can be reached without a spill.
-fn routes(town: City, load: Pile, from: Spot, facing: Direction) -> Map<Spot, List<Direction>> {
+pub fn routes(town: City, load: Pile, from: Spot, facing: Direction) -> Map<Spot, List<Direction>> {
   var found = Map<Spot, List<Direction>>(), seen = Set<(Spot, Direction)>()
   var pending = Deque<(Spot, Direction, List<Direction>)>()
   pending.push_back((from, facing, []))
@@ -28,7 +28,7 @@ fn routes(town: City, load: Pile, from: Spot, facing: Direction) -> Map<Spot, Li
   found
 }
 
-fn routes_with(game: App, load: Pile) -> Map<Spot, List<Direction>> {
+pub fn routes_with(game: App, load: Pile) -> Map<Spot, List<Direction>> {
   routes(game.day.city, load, game.day.spot, game.day.heading)
 }
 

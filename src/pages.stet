@@ -56,10 +56,20 @@ pub fn draw_help(edit frame: Frame) {
 
 const receipts_per_column = 12
 
+// A rider who knows the streets makes about $140 with one job at a time, and $190 with three.
+table verdict(earnings: Int) -> Str {
+  0         => "It was a nice day for a ride."
+  1..=69    => "That nearly covers the petrol."
+  70..=119  => "That's petrol and a bowl of noodles."
+  120..=169 => "An honest day's work. Could you have carried more at once?"
+  170..=219 => "People have started asking for you by name."
+  else      => "They'll be telling stories about that pile for years."
+}
+
 pub fn draw_results(edit frame: Frame, game: App) {
   today = game.day
   frame.put(1, 2, "The day's fares came to ${today.earnings()}.", palette.strong)
-
+  frame.put(1, 3, verdict(today.earnings()), palette.good)
   for index, delivery in today.deliveries {
     is_late = delivery.time > delivery.job.due
     paid = "${delivery.paid}".pad_start(3)

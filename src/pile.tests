@@ -68,3 +68,26 @@ test "unloading leaves the other items where they were" {
   expect load.unload(0) == [before[2]] and load.items == [before[1]]
   expect load.unload(0).is_empty() and load.items.is_empty()
 }
+
+type Straps = List<(Cargo, Side)> where 1 <= it.size <= 6
+
+fn cells(item: Item) -> List<(Int, Int)> {
+  var covered = List<(Int, Int)>()
+  for x in item.outline.left..item.outline.right {
+    for y in item.outline.bottom..item.outline.top { covered.push((x, y)) }
+  }
+
+  covered
+}
+
+// The claims take `rests_on` on trust. This judges by the cells that each item covers.
+test "whatever lies on an item, as the picture shows it, has to come off first" (straps: Straps) {
+  load = pile_of(straps)
+  for index, lower in load.items {
+    (lifted, below) = (load.burying(index), cells(lower))
+    for upper in load.items.filter(other => other != lower) {
+      if cells(upper).any(((x, y)) => below.has((x, y - 1))) { expect lifted.has(upper) }
+      if upper.outline.bottom < lower.outline.bottom { expect not lifted.has(upper) }
+    }
+  }
+}

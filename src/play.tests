@@ -1,8 +1,13 @@
 // Whole days in generated cities.
-import ./app { App }
+import extra/tui
+import ./app { App, Command }
 import ./courier
 import ./job { Job }
+import ./pile { Side }
 import ./schedule
+import ./streets
+import ./wording
+import ./view
 
 fn earnings_in_eight_cities(capacity: Int) -> Int {
   var total = 0
@@ -45,4 +50,53 @@ test "so can each job that's phoned in later, until there's no time for more" (s
   var next = game.day.offers.first()
   while next is some(job) { next = do_alone(edit game, job).first() }
   expect game.day.clock > schedule.closing - 120
+}
+
+// Random keys would seldom find a door, so some steps ride to one.
+type Step = press(Command) | visit(door: u8, Side)
+type Steps = List<Step> where it.size <= 40
+
+fn take_step(edit game: App, step: Step) {
+  match step {
+    :press(command) => game.handle(command)
+    :visit(door, side) => {
+      if game.question is not none or game.shows_help { game.handle(:no) }
+      if game.phase() is :riding {
+        ways = courier.routes_with(game, game.day.load)
+        doors = game.day.offers.map(each => each.from) + game.day.load.jobs().map(each => each.to)
+        goal = doors[door % doors.size]
+        if ways.has(goal) { courier.ride_to(edit game, goal) }
+        game.handle(:act)
+      }
+
+      if game.phase() is :packing { courier.strap(edit game, side) }
+    }
+  }
+}
+
+test "whatever a rider does, the screen makes sense and there's a way home" (
+  seed: u32,
+  steps: Steps,
+) {
+  set_time_limit(120s)
+  var game = App.new(seed)
+  for step in steps {
+    take_step(edit game, step)
+    open = game.day.open_jobs()
+    expect Set.of(open.map(each => each.tag)).size == open.size
+    expect Set.of(open.flat_map(each => [each.from, each.to])).size == 2 * open.size
+    expect view.draw(game).text().contains("Fares ${game.day.earnings()}")
+    expect tui.display_width(wording.message(game).0) <= 80
+  }
+
+  var today = copy game.day
+  while not today.load.items.is_empty() { today.lift_newest() }
+  while not today.ground.is_empty() { today.leave_loose() }
+  for direction in courier.routes(
+    today.city, today.load, today.spot, today.heading,
+  )[streets.depot] {
+    expect today.ride(direction) == :clear
+  }
+
+  expect today.spot == streets.depot
 }

@@ -44,7 +44,7 @@ fn handle_keys(edit game: App) {
   })
 }
 
-fn draw(game: App) -> Frame {
+pub fn draw(game: App) -> Frame {
   var frame = Frame.new((columns, rows))
   draw_heading(edit frame, game)
   if game.shows_help {
