@@ -57,12 +57,18 @@ pub fn draw(load: Pile) -> Frame {
   // The bike stays in the middle, unless that would cut off one side of the load.
   bounds = load.bounds()
   middle = max(min(width / 2, width - bounds.right), 2 - bounds.left)
-  frame.put(middle + rack.left, open_road - rack.top, "▀██▀", Style { color: :red })
-  frame.put(middle + rack.left, open_road - 1, " ▐▌ ", palette.plain)
+  draw_bike(edit frame, middle)
+
+  // Straps show wherever a wide item leaves a gap above the rack.
+  for item in load.items.filter(each => each.side is :top) {
+    for level in rack.top..item.outline.bottom {
+      frame.put(middle - 1, open_road - 1 - level, "┊┊", palette.faint)
+    }
+  }
+
   for item in load.items { draw_item(edit frame, item, middle) }
 
   frame.put(0, open_road, "▔".repeat(width), palette.faint)
-  frame.put(middle + bounds.left, open_road, "▀".repeat(bounds.right - bounds.left), palette.plain)
   frame.put(
     0,
     open_road + 1,
@@ -73,6 +79,12 @@ pub fn draw(load: Pile) -> Frame {
   balance = handling.balance(load.lean())
   frame.put(0, open_road + 3, balance_text(balance), balance_style(balance))
   frame
+}
+
+fn draw_bike(edit frame: Frame, middle: Int) {
+  frame.put(middle + rack.left, open_road - rack.top, "╒  ╕", palette.strong)
+  frame.put(middle + rack.left + 1, open_road - rack.top, "••", palette.bad)
+  frame.put(middle + rack.left, open_road - 1, "╰▐▌╯", palette.plain)
 }
 
 fn draw_item(edit frame: Frame, item: Item, middle: Int) {

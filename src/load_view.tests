@@ -16,9 +16,9 @@ test "the picture shows where each item sits, and what that does to the bike" {
     5           Cooo
     4       ╭┐ · A· · ┌╮╓╖
     3       ╰┴───┴┴───┴╯B║
-    2           ▀██▀
-    1            ▐▌
-    ▔▔▔▔▔▔▔▔▀▀▀▀▀▀▀▀▀▀▀▀▀▀▔▔▔▔▔▔
+    2           ╒••╕
+    1           ╰▐▌╯
+    ▔▔▔▔▔▔▔▔▔▔▔▔▔▔▔▔▔▔▔▔▔▔▔▔▔▔▔▔
     ↔7  ∩5  Lean: 21 right
      ─────────────┼──────────█──
     Tight turns: right only
@@ -26,5 +26,9 @@ test "the picture shows where each item sits, and what that does to the bike" {
 }
 
 test "a load that's all on one side is still shown whole" {
-  expect draw(pile_of([(:carpet, :left), (:eggs, :left)])).text().contains("2 Booo(A%=%=%=%)▀██▀")
+  expect draw(pile_of([(:carpet, :left), (:eggs, :left)])).text().contains("2 Booo(A%=%=%=%)╒••╕")
+}
+
+test "a sofa that's propped up by something tall is shown strapped to the rack" {
+  expect draw(pile_of([(:mirror, :left), (:sofa, :top)])).text().contains("// ┊┊")
 }

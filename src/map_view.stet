@@ -11,7 +11,9 @@ pub const width = 2 * city.columns
 
 const fog: (Text, Style) = ("░░", Style { color: :numbered(238) })
 const bike_style = Style { bold: true, reverse: true }
-const roof_colors: [u8; 4] = [95, 131, 137, 138]
+
+// These are dull, so that jobs and warnings stand out.
+const roof_colors: [u8; 4] = [95, 60, 101, 59]
 
 table bike_mark(heading: Direction) -> Str {
   :north => "/\\"
