@@ -72,3 +72,10 @@ test "the day ends at closing time, and the next one keeps the map" {
   expect game.day.clock == schedule.opening and game.day.offers.size == 6
   expect game.day.chart == evening.chart and game.past_earnings == [0]
 }
+
+test "overdue cargo can't be handed back at its door, so leaving it there takes a yes too" {
+  var game = game_with([".."], [])
+  game.day.post(Job { ..job_for(:a, :eggs), due: schedule.opening })
+  game.play([:act, :act, :lift, :leave])
+  expect game.question == :give_up and game.day.lost.is_empty()
+}

@@ -180,19 +180,19 @@ pub fn Day.skip_loose(edit self) {
   @ground.push(skipped)
 }
 
-// Whether the next loose item is still at the door that it came from.
+// Whether the next loose item is at the door that it came from, and isn't overdue.
 pub fn Day.can_hand_back(self) -> Bool {
-  @ground.first() is some(loose) and loose.job.from == @spot
+  @ground.first() is some(loose) and loose.job.from == @spot and @clock <= loose.job.due
 }
 
-// Leaves the next loose item behind. At its own door it goes back on offer, and anywhere else the
-// job is lost.
+// Leaves the next loose item behind. It goes back on offer if it can be handed back, and otherwise
+// the job is lost.
 pub fn Day.leave_loose(edit self) {
   require not @ground.is_empty()
 
   claim @ground == (old @ground)[1..]
 
-  is_still_on_offer = @can_hand_back() and @clock <= @ground[0].job.due
+  is_still_on_offer = @can_hand_back()
   job = @ground.remove(0).job
   if is_still_on_offer { @offers.push(job) } else { @lost.push(job) }
 }
