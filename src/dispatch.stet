@@ -20,7 +20,6 @@ const most_slack = 200
 const companion_chance = 0.7
 const neighborhood = 6
 
-const pickups_to_try = 12
 const sofa_chance = 0.2
 
 // Where the rider is, when, and with which jobs open. Those in `waiting` haven't been picked up.
@@ -38,8 +37,9 @@ pub fn next_job(edit rng: Rng, town: City, situation: Situation) -> Job? {
 
   approaches = distances(town, Pile.new(), rider)
   companion = if rng.chance(companion_chance) { rng.choice(waiting) } else { none }
-  for from in by_preference(edit rng, addresses, companion?.from).first_items(pickups_to_try) {
+  for from in by_preference(edit rng, addresses, companion?.from) {
     approach = approaches.get(from) else continue
+    if arrival(now, approach, shortest_trip) >= schedule.closing { continue }
     draft = Job { tag, cargo, from, to: from, fare: 0, due: now }
     var load = Pile.new()
     load.strap(draft, :top)
