@@ -80,6 +80,7 @@ pub fn Day.ride(edit self, direction: Direction) -> Verdict {
   require @ground.is_empty()
 
   claim result == (old self).verdict(direction) and @load == old @load
+  claim (result is :blocked(_)) == not fits(@load, (old @city).at((old @spot).next(direction)))
   claim if result is :clear {
     @spot == (old @spot).next(direction)
   } else {

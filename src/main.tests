@@ -36,3 +36,10 @@ test "it says so if there's no terminal" {
   Terminal.attached = false
   expect main() == 1 and Log.lines.any(line => line.contains("can't use the terminal"))
 }
+
+test "--city chooses the city" {
+  run_as_written()
+  Env.arguments = ["--city", "7"]
+  Stdin.after(1s, "qy")
+  expect main() == 0 and Stdout.out.contains("City 7, day 1: $0")
+}

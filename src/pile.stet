@@ -83,7 +83,11 @@ pub fn Pile.lean(self) -> Int {
 
 pub fn Pile.strap(edit self, job: Job, side: Side) {
   claim @items.size == old @items.size + 1 and @items[..@items.size - 1] == old @items
-  claim @items[@items.size - 1].job == job
+  claim @items.last() is some(item)
+    and item.job == job
+    and item.side == side
+    and item.outline.right - item.outline.left == 2 * job.cargo.width
+    and item.outline.top - item.outline.bottom == job.cargo.height
 
   @items.push(Item { job, side, outline: @place_for(job.cargo, side) })
 }

@@ -1,4 +1,5 @@
 // A Session runs the view with no terminal.
+import ./courier
 import ./grid { Spot }
 
 // Types the keys, and returns the text on the screen.
@@ -46,4 +47,41 @@ test "the results follow the last move of the day" {
 
   expect screen_after(edit game, " ").contains("The day's fares came to $0.")
   expect screen_after(edit game, "y").contains("Day 2  08:00")
+}
+
+// In city 7 the sofa is six squares west of the depot.
+const fetch_sofa = "aaaaaa "
+
+test "a sofa at the side is flagged before it's strapped, before it's ridden and before it tips" {
+  var game = App.new(7)
+  expect screen_after(edit game, "{fetch_sofa}a").contains("topples")
+  expect screen_after(edit game, " ").contains("← WILL TIP THE BIKE")
+  expect screen_after(edit game, "a").contains("Riding ← will tip the bike! That costs 30 min.")
+  expect game.day.spills == 0
+  expect screen_after(edit game, "y").contains("Crash! Nothing broke.")
+  expect screen_after(edit game, "w ").contains("Steady")
+}
+
+test "a sofa is turned away from an alley, and can be lifted off and given up" {
+  var game = App.new(7)
+  expect screen_after(edit game, "{fetch_sofa} dddds").contains("6 wide, and the gap is 3.")
+  expect screen_after(edit game, "r\tx").contains("Leave the sofa (A) here, and lose the fare?")
+  _ = screen_after(edit game, "ys")
+  expect game.day.spot == Spot { x: 11, y: 8 }
+}
+
+test "the results list each delivery, and the best day so far" {
+  var game = App.new(7)
+  courier.work_all_day(edit game, 3)
+  screen = screen_after(edit game, "")
+  first_day = game.day
+  for delivery in first_day.deliveries {
+    expect screen.contains("{schedule.time_text(delivery.time)} {delivery.job.cargo.title}")
+  }
+
+  game.handle(:yes)
+  courier.work_all_day(edit game, 1)
+  expect screen_after(edit game, "").contains("before this one paid ${first_day.earnings()}.")
+  _ = screen_after(edit game, "q")
+  expect game.has_quit
 }
