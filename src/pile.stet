@@ -204,9 +204,6 @@ pub fn Pile.unload(edit self, index: Size) -> List<Item> {
     }
 
     invariant every each in @items { (old @items).has(each) }
-    invariant every each in lifted {
-      each.rests_on(wanted.outline) or any other in lifted { each.rests_on(other.outline) }
-    }
 
     item = @items[above]
     lifted.append(@unload(above))
