@@ -12,3 +12,19 @@
 4. **Corners.** A lopsided load can turn tightly one way, and only one.
 5. **Fares.** I'm paid once for a job, at its address, and cargo never vanishes or doubles while I shift it about.
 6. **Fair work.** Every job that I'm offered could be done on time by itself, and no load can trap me for good.
+
+## Other rules
+- An item at a side hangs level with whatever sticks out furthest there, and rests on that alone. One on top is lowered over the middle of the bike, and rests on all that it touches.
+- A width that comes to half a unit is rounded up. The empty bike is 2 by 2.
+- No load can be over 9 wide or 9 high, and nothing can be strapped on that wouldn't fit the square that the bike is in. A load that would topple can be strapped on, so that the next item can balance it.
+- Lean is the sum of each item's weight, in tens of kilograms, times its distance from the middle, in half units. Height doesn't affect it.
+- Every corner is tight except on an avenue or in a market. What counts is the square that the bike turns in.
+- Turning back takes 4 more minutes, and is safe for a lopsided load. Strapping on, handing over and a refused move take no time.
+- Items that were lifted off have to be strapped back on, or left, before the bike moves. They can go on any side, in any order.
+- A spill takes 20 minutes, and 10 for each item. The bike stays in its square, facing the way that it tried to go. The eggs, cake, mirror and television break, and those jobs are lost.
+- An item that's left at its own door before it's due goes back on offer. Otherwise leaving it loses the job, after a question, and there's no fine.
+- There are up to six jobs at once, never two with the same cargo or address. Each morning has a sofa. Addresses show on the map before their streets do.
+- A job that isn't picked up by its deadline is withdrawn. Lateness is judged after the digging, and half a fare is rounded down.
+- The day ends at 18:00, or sooner if no job is open and no new one could be finished. A delivery that was begun before then is paid, and cargo that's still aboard isn't.
+- The next day has the same city and keeps the map. Nothing is saved between runs, and each day's fares are printed on the way out.
+- The game is paused while the window is smaller than 80 by 24.
