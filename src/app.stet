@@ -70,6 +70,19 @@ pub fn App.handle(edit self, command: Command) {
     command == :arrow(direction) and @day.verdict(direction) is :tips
   }
 
+  // **Fares.** What's been paid stays paid, and a day's total goes on record as the next begins.
+  claim if @past_earnings != old @past_earnings {
+    command is :yes
+      and (old self).phase() is :evening
+      and @past_earnings == old @past_earnings + [(old @day).earnings()]
+      and @day.deliveries.is_empty()
+  } else if @day.deliveries != old @day.deliveries {
+    command is :act
+      and @day.deliveries.last() is some(delivery)
+      and @day.deliveries == old @day.deliveries + [delivery]
+      and delivery.job.to == old @day.spot
+  }
+
   question = @question.take()
   @notice = none
   if question is some(asked) {
@@ -190,6 +203,7 @@ fn App.leave_loose(edit self) {
 
 fn App.fill_board(edit self) {
   claim identical(self, App { ..old self, day: @day, rng: @rng })
+  claim @day.deliveries == old @day.deliveries
   claim @day.spills == old @day.spills and @day.heading == old @day.heading
 
   loop {

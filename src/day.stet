@@ -36,7 +36,13 @@ pub type Day {
     every job: Job { times_held(self, job) == times_held(old self, job) }
   }
   claim every pub method except [deliver] { @deliveries == old @deliveries }
+  claim every delivery in @deliveries { delivery.paid == fare_owed(delivery.job, delivery.time) }
   claim every pub method except [tip_over] { @spills == old @spills }
+
+// In full if it's on time, and half if it's late.
+pub spec fn fare_owed(job: Job, time: Int) -> Int {
+  if time <= job.due { job.fare } else { job.fare / 2 }
+}
 
 spec fn times_held(day: Day, job: Job) -> Int {
   day.offers.count(each => each == job)
@@ -48,13 +54,20 @@ spec fn times_held(day: Day, job: Job) -> Int {
 
 // `chart` is what the rider already knows of the city.
 pub fn Day.new(take town: City, take chart: Chart, spot: Spot) -> Day {
+  claim result.deliveries.is_empty() and result.spills == 0
+
   load = Pile.new()
   if handling.obstacle(load, town.at(spot)) is not none { panic("a day starts on a road") }
   chart.look_around(town, spot)
   Day { city: town, chart, spot, load }
 }
 
-pub fn Day.earnings(self) -> Int { @deliveries.sum(each => each.paid) }
+pub fn Day.earnings(self) -> Int {
+  // **Fares.** The score is what each delivery was owed when it was made, and nothing else.
+  claim result == @deliveries.sum(each => fare_owed(each.job, each.time))
+
+  @deliveries.sum(each => each.paid)
+}
 
 pub fn Day.has_work(self) -> Bool { @offers.size + @ground.size + @load.items.size > 0 }
 
@@ -152,7 +165,7 @@ pub fn Day.deliver(edit self) -> Delivery {
   // **Fares.** The job was on the bike, this is its address, and it pays in full if it's on time.
   claim @deliveries == old @deliveries + [result]
   claim result.job.to == @spot and (old @load).items.any(item => item.job == result.job)
-  claim result.paid == if @clock <= result.job.due { result.job.fare } else { result.job.fare / 2 }
+  claim result.time == @clock and result.paid == fare_owed(result.job, @clock)
 
   index = @wanted_here() else panic("an item is wanted here")
   job = @load.items[index].job

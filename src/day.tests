@@ -51,6 +51,23 @@ test "a delivery that the digging makes late pays half" {
   expect fare_leaving_at(11 * 60 + 48) == 10 and fare_leaving_at(11 * 60 + 49) == 5
 }
 
+test "the day's total is what was paid, and half an odd fare is rounded down" {
+  var today = day_with(["..."], [])
+  today.post(Job { ..job_for(:a, :eggs, to: 2), fare: 7, due: schedule.opening + 3 })
+  today.post(job_for(:b, :rice))
+  for _ in 0..2 {
+    today.pick_up()
+    today.strap(:top)
+  }
+
+  for _ in 0..2 {
+    _ = today.ride(:east)
+    _ = today.deliver()
+  }
+
+  expect today.earnings() == 10 + 3
+}
+
 test "an offer is withdrawn once it's overdue" {
   var today = day_with(["..."], [])
   today.post(Job { ..job_for(:a, :eggs), due: schedule.opening + 2 })

@@ -43,3 +43,13 @@ test "--city chooses the city" {
   Stdin.after(1s, "qy")
   expect main() == 0 and Stdout.out.contains("City 7, day 1: $0")
 }
+
+test "what each day paid is printed on the way out" {
+  run_as_written()
+  Env.arguments = ["--city", "7"]
+
+  // The sofa's fare is $32. It's late on the first day, and nothing is delivered on the second.
+  Stdin.after(1s, " aaaaaa  {"da".repeat(20)}ddddwwddwwwwdd ")
+  Stdin.after(2s, "{"ad".repeat(30)}yqy")
+  expect main() == 0 and Stdout.out.ends_with("City 7, day 1: $16\nCity 7, day 2: $0\n")
+}

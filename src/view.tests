@@ -70,6 +70,21 @@ test "a sofa is turned away from an alley, and can be lifted off and given up" {
   expect game.day.spot == Spot { x: 11, y: 8 }
 }
 
+test "a late sofa counts for half its $32 wherever the score is shown" {
+  var game = App.new(7)
+  four_hours = "da".repeat(20)
+  at_the_door = screen_after(edit game, "{fetch_sofa} {four_hours}ddddwwddwwwwdd ")
+  expect at_the_door.contains("Delivered the sofa late for $16.")
+  expect at_the_door.contains("Fares $16\n")
+
+  results = screen_after(edit game, "ad".repeat(30))
+  expect results.contains("The day's fares came to $16.")
+  expect results.contains("12:44 sofa        $16 late")
+
+  expect screen_after(edit game, "y").contains("Day 2  08:00  Fares $0\n")
+  expect screen_after(edit game, "ad".repeat(60)).contains("before this one paid $16.")
+}
+
 test "the results list each delivery, and the best day so far" {
   var game = App.new(7)
   courier.work_all_day(edit game, 3)
