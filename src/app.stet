@@ -70,6 +70,9 @@ pub fn App.handle(edit self, command: Command) {
     command == :arrow(direction) and @day.verdict(direction) is :tips
   }
 
+  // No page covers the warning.
+  claim if @question is some(:tip(_)) { @phase() is :riding and not @shows_help }
+
   // **Fares.** What's been paid stays paid, and a day's total goes on record as the next begins.
   claim if @past_earnings != old @past_earnings {
     command is :yes

@@ -86,6 +86,9 @@ fn draw_heading(edit frame: Frame, game: App) {
 }
 
 fn command_for(key: Key) -> Command? {
+  // **No surprise spills.** No key that's used for riding or packing can agree to a warning.
+  claim (result is some(:yes)) == (key is :char('y'))
+
   match key {
     :up | :char('w' | 'k') => :arrow(:north)
     :right | :char('d' | 'l') => :arrow(:east)

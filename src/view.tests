@@ -1,4 +1,5 @@
 // A Session runs the view with no terminal.
+import extra/tui
 import ./courier
 import ./grid { Spot }
 
@@ -11,9 +12,14 @@ fn screen_after(edit game: App, keys: Str, size: (Int, Int) = (80, 24)) -> Text 
 }
 
 test "the arrows, WASD and HJKL each ride one square" {
+  (keys, mark, spot) = each(
+    (["\x1b[A", "w", "k"], "/\\", Spot { x: 13, y: 6 }),
+    (["\x1b[C", "d", "l"], "=>", Spot { x: 14, y: 7 }),
+    (["\x1b[B", "s", "j"], "\\/", Spot { x: 13, y: 8 }),
+    (["\x1b[D", "a", "h"], "<=", Spot { x: 12, y: 7 }),
+  )
   var game = App.new(1)
-  expect screen_after(edit game, each("\x1b[C", "d", "l")).contains("=>")
-  expect game.day.spot == Spot { x: 14, y: 7 }
+  expect screen_after(edit game, each(keys)).contains(mark) and game.day.spot == spot
 }
 
 test "riding maps more of the city" {
@@ -60,6 +66,51 @@ test "a sofa at the side is flagged before it's strapped, before it's ridden and
   expect game.day.spills == 0
   expect screen_after(edit game, "y").contains("Crash! Nothing broke.")
   expect screen_after(edit game, "w ").contains("Steady")
+}
+
+// Every key that an ordinary keyboard has, with each set of modifiers, and then a pasted y.
+fn all_events() -> List<tui.Event> {
+  var keys: List<Key> = [:enter, :tab, :backspace, :escape, :insert, :delete]
+  keys.append([:up, :down, :left, :right, :home, :end, :page_up, :page_down])
+  for number in 1..=12 { keys.push(:function(number)) }
+  for byte in u8(' ')..=u8('~') { keys.push(:char(Char(byte))) }
+  keys.flat_map(key => tui.Mods.all.map(mods => tui.Event.key(key, mods))) + [:paste("y")]
+}
+
+// The events that have a result, when each is the next after these keys in city 7.
+fn events_that(keys: Str, has_result: fn(App) -> Bool) -> List<tui.Event> {
+  var start = App.new(7)
+  _ = screen_after(edit start, keys)
+  all_events().filter(event => {
+    var game = copy start, session = ui.Session.new((80, 24))
+    session.send_event(event)
+    _ = session.render((edit provider) => with ui.View = edit provider { show(edit game) })
+    has_result(game)
+  })
+}
+
+test "only a plain y agrees to a spill, to losing a job or to quitting" {
+  set_time_limit(120s)
+  only_y: List<tui.Event> = [:key(:char('y'), :plain)]
+  expect events_that("{fetch_sofa}a a", game => game.day.spills > 0) == only_y
+  expect events_that("{fetch_sofa} drx", game => not game.day.lost.is_empty()) == only_y
+  expect events_that("q", game => game.has_quit) == only_y
+}
+
+test "Space and Enter pick up and strap on, and at a warning they turn it down, as n and Esc do" {
+  var game = App.new(7)
+  act = each(" ", "\r")
+  expect screen_after(edit game, "aaaaaa{act}a{act}a").contains("will tip the bike!")
+  expect not screen_after(edit game, each(act, "n", "\x1b")).contains("will tip the bike!")
+  _ = screen_after(edit game, "y")
+  expect game.day.spills == 0
+}
+
+test "a warning can't be agreed to while the window is too small to show it" {
+  var game = App.new(7)
+  _ = screen_after(edit game, "{fetch_sofa}a a")
+  _ = screen_after(edit game, "y", (80, 23))
+  expect game.day.spills == 0 and screen_after(edit game, "").contains("will tip the bike!")
 }
 
 test "a sofa is turned away from an alley, and can be lifted off and given up" {
