@@ -31,6 +31,10 @@ pub type Day {
   // **Fit.** The whole load fits the square that the bike is in.
   claim fits(@load, @city.at(@spot))
 
+  // **Digging.** Nothing comes off while something rests on it, and nothing comes off for free.
+  claim every pub method { pile.leaves_supports((old @load).items, @load.items) }
+  claim every pub method except [strap, deliver, lift_newest, tip_over] { @load == old @load }
+
   // **Fares.** Every job that was posted is in exactly one place, and only delivering one pays.
   claim every pub method except [post] {
     every job: Job { times_held(self, job) == times_held(old self, job) }
@@ -159,7 +163,17 @@ pub fn Day.strap(edit self, side: Side) {
 pub fn Day.deliver(edit self) -> Delivery {
   require @ground.is_empty()
 
-  // **Digging.** Each item that's lifted costs the same.
+  // **Digging.** Only what's in the way is lifted, and the rest stays just where it was.
+  claim any wanted in (old @load).items {
+    wanted.job == result.job
+      and not @load.items.has(wanted)
+      and pile.clears_only_the_way((old @load).items, @load.items, wanted)
+  }
+
+  claim every item in @load.items { (old @load).items.has(item) }
+
+  // What was lifted is on the ground, and each item costs the same.
+  claim @ground.size == (old @load).items.size - @load.items.size - 1
   claim @clock == old @clock + 10 * @ground.size
 
   // **Fares.** The job was on the bike, this is its address, and it pays in full if it's on time.
@@ -180,6 +194,7 @@ pub fn Day.deliver(edit self) -> Delivery {
 pub fn Day.lift_newest(edit self) {
   require not @load.items.is_empty()
 
+  claim @load.items == (old @load).items[..(old @load).items.size - 1]
   claim @ground.size == old @ground.size + 1 and @clock == old @clock + 10
 
   newest = @load.take_newest()
@@ -217,6 +232,7 @@ pub fn Day.tip_over(edit self, direction: Direction) -> List<Job> {
   require @ground.is_empty(), @verdict(direction) is :tips
 
   claim @spills == old @spills + 1 and @load.items.is_empty() and @heading == direction
+  claim @clock == old @clock + 20 + 10 * (old @load).items.size
 
   var broken = List<Job>()
   while not @load.items.is_empty() {

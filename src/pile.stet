@@ -38,6 +38,44 @@ pub type Pile { pub readonly items: List<Item> }
     @items[at].rests_on(rack) or any below in 0..at { @items[at].rests_on(@items[below].outline) }
   }
 
+  // Whatever lies directly on an item counts as resting on it.
+  claim every upper in @items {
+    every lower in @items {
+      if lies_on(upper.outline, lower.outline) { upper.rests_on(lower.outline) }
+    }
+  }
+
+  // No two items hold each other up.
+  claim every upper in 0..@items.size {
+    every lower in 0..@items.size {
+      if @items[upper].rests_on(@items[lower].outline) { lower < upper }
+    }
+  }
+
+  // **Digging.** No method takes an item out from under another.
+  claim every pub method { leaves_supports((old self).items, @items) }
+
+spec fn lies_on(upper: Outline, lower: Outline) -> Bool {
+  upper.bottom == lower.top and upper.left < lower.right and lower.left < upper.right
+}
+
+// Whether all that the items in `after` rested on in `before` is still there.
+pub spec fn leaves_supports(before: [Item], after: [Item]) -> Bool {
+  every support in before {
+    after.has(support) or every item in after { not item.rests_on(support.outline) }
+  }
+}
+
+// Whether each item that's gone is the one that was wanted, or rested on another that's gone. An
+// item only rests on earlier ones, so that chain has to end at `wanted`.
+pub spec fn clears_only_the_way(before: [Item], after: [Item], wanted: Item) -> Bool {
+  every item in before {
+    after.has(item)
+      or item == wanted
+      or any support in before { item.rests_on(support.outline) and not after.has(support) }
+  }
+}
+
 spec fn is_beside_or_above(one: Outline, other: Outline) -> Bool {
   one.right <= other.left or one.left >= other.right or one.bottom >= other.top
 }
@@ -173,6 +211,7 @@ fn Pile.take_off(edit self, index: Size) {
   proved require every item in @items { not item.rests_on(@items[index].outline) }
 
   claim @items == (old @items)[..index] + (old @items)[index + 1..]
+  claim every item in old @items { @items.has(item) == (item != (old @items)[index]) }
 
   @items.remove(index)
 }
@@ -188,7 +227,13 @@ pub fn Pile.unload(edit self, index: Size) -> List<Item> {
     item.rests_on(wanted.outline) or any other in result { item.rests_on(other.outline) }
   }
 
+  claim clears_only_the_way(old @items, @items, wanted)
+
   // Nothing is lost or doubled.
+  claim not @items.has(wanted) and every item in result { not @items.has(item) }
+  claim every item in result { (old @items).has(item) }
+  claim every item in old @items { @items.has(item) or result.has(item) or item == wanted }
+  claim old @items.size == @items.size + result.size + 1
   claim every job: Job {
     copies(old @items, job) == copies(@items, job) + copies(result, job) + Int(job == wanted.job)
   }
@@ -204,6 +249,13 @@ pub fn Pile.unload(edit self, index: Size) -> List<Item> {
     }
 
     invariant every each in @items { (old @items).has(each) }
+    invariant every each in lifted { (old @items).has(each) and not @items.has(each) }
+    invariant every each in old @items { @items.has(each) or lifted.has(each) }
+    invariant leaves_supports(old @items, @items)
+    invariant old @items.size == @items.size + lifted.size
+    invariant every each in lifted {
+      each.rests_on(wanted.outline) or any other in lifted { each.rests_on(other.outline) }
+    }
 
     item = @items[above]
     lifted.append(@unload(above))

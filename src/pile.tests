@@ -80,7 +80,7 @@ fn cells(item: Item) -> List<(Int, Int)> {
   covered
 }
 
-// The claims take `rests_on` on trust. This judges by the cells that each item covers.
+// This judges by the cells that each item covers, and not by `rests_on` as the claims do.
 test "whatever lies on an item, as the picture shows it, has to come off first" (straps: Straps) {
   load = pile_of(straps)
   for index, lower in load.items {
