@@ -25,6 +25,12 @@ pub fn Item.rests_on(self, support: Outline) -> Bool {
 
 // The items are in the order that they were strapped on, and none moves until it's taken off.
 pub type Pile { pub readonly items: List<Item> }
+  // Each item is as big as its cargo.
+  claim every item in @items {
+    item.outline.right - item.outline.left == 2 * item.job.cargo.width
+      and item.outline.top - item.outline.bottom == item.job.cargo.height
+  }
+
   // No item is inside or underneath one that was there before it.
   claim every later in 0..@items.size {
     every earlier in 0..later {
@@ -116,16 +122,33 @@ pub fn Pile.height(self) -> Int { @bounds().top }
 
 // Each item's weight times the distance to its middle, in half units. It's negative to the left.
 pub fn Pile.lean(self) -> Int {
+  claim result == moment(@items)
+
   @items.sum(item => item.job.cargo.weight * (item.outline.left + item.outline.right) / 2)
+}
+
+// An item's middle is half its width from its left edge, and that's `width` in half units.
+pub spec fn moment(items: [Item]) -> Int {
+  items.sum(item => item.job.cargo.weight * (item.outline.left + item.job.cargo.width))
 }
 
 pub fn Pile.strap(edit self, job: Job, side: Side) {
   claim @items.size == old @items.size + 1 and @items[..@items.size - 1] == old @items
-  claim @items.last() is some(item)
-    and item.job == job
-    and item.side == side
-    and item.outline.right - item.outline.left == 2 * job.cargo.width
-    and item.outline.top - item.outline.bottom == job.cargo.height
+  claim @items.last() is some(item) and item.job == job and item.side == side
+
+  // It goes against the pile's outer edge, or over the middle of the bike.
+  claim @items.last() is some(item) and match side {
+    :left => item.outline.right == (old self).bounds().left
+    :right => item.outline.left == (old self).bounds().right
+    :top => item.outline.left == -item.outline.right
+  }
+
+  // **Corners.** The load gets heavier on the side that was chosen, and never on the other.
+  claim match side {
+    :left => moment(@items) < moment(old @items)
+    :right => moment(@items) > moment(old @items)
+    :top => moment(@items) == moment(old @items)
+  }
 
   @items.push(Item { job, side, outline: @place_for(job.cargo, side) })
 }
@@ -263,6 +286,14 @@ pub fn Pile.unload(edit self, index: Size) -> List<Item> {
   }
 
   @take_off(index)
+
+  // Each lifted item rested on one that's gone too. Without this, the search is a long one.
+  prove every item in lifted {
+    any support in old @items { item.rests_on(support.outline) and not @items.has(support) }
+  } by {
+    cases item.rests_on(wanted.outline)
+  }
+
   lifted
 }
 
