@@ -59,6 +59,10 @@ pub fn App.shown_load(self) -> Pile {
   if @phase() is :packing { @day.load_with(@side()) } else { @day.load }
 }
 
+spec fn can_steer(game: App) -> Bool {
+  game.phase() is :riding and not game.shows_help and game.question is none | some(:tip(_))
+}
+
 pub fn App.handle(edit self, command: Command) {
   // **No surprise spills.** The bike tips only at a yes to a warning, and a warning only lasts
   // until the next command.
@@ -72,6 +76,18 @@ pub fn App.handle(edit self, command: Command) {
 
   // No page covers the warning.
   claim if @question is some(:tip(_)) { @phase() is :riding and not @shows_help }
+
+  // **Fit** and **Corners.** On the road, an arrow moves the bike if there's room and it wouldn't
+  // tip, and warns if it would. Nothing else moves the bike, until the next day.
+  claim if command is :arrow(direction) and can_steer(old self) {
+    if day.has_room(old @day, direction) and not day.tips(old @day, direction) {
+      @day.spot == (old @day).spot.next(direction) and @day.heading == direction
+    } else {
+      identical(@day, old @day) and (@question is not none) == day.has_room(@day, direction)
+    }
+  } else {
+    @day.spot == old @day.spot or @past_earnings != old @past_earnings
+  }
 
   // **Fares.** What's been paid stays paid, and a day's total goes on record as the next begins.
   claim if @past_earnings != old @past_earnings {
@@ -206,8 +222,8 @@ fn App.leave_loose(edit self) {
 
 fn App.fill_board(edit self) {
   claim identical(self, App { ..old self, day: @day, rng: @rng })
-  claim @day.deliveries == old @day.deliveries
-  claim @day.spills == old @day.spills and @day.heading == old @day.heading
+  claim @day.spills == old @day.spills and @day.deliveries == old @day.deliveries
+  claim @day.spot == old @day.spot and @day.heading == old @day.heading
 
   loop {
     open = @day.open_jobs()

@@ -29,6 +29,10 @@ pub fn City.at(self, spot: Spot) -> Terrain {
 pub fn City.set(edit self, spot: Spot, terrain: Terrain) {
   require is_inside(spot)
 
+  claim every other: Spot {
+    @at(other) == if other == spot { terrain } else { (old self).at(other) }
+  }
+
   @squares[spot.y * columns + spot.x] = terrain
 }
 

@@ -31,6 +31,11 @@ pub type Day {
   // **Fit.** The whole load fits the square that the bike is in.
   claim fits(@load, @city.at(@spot))
 
+  // The bike gets nowhere but by riding, and turns only by riding or tipping.
+  claim every pub method { @city == old @city }
+  claim every pub method except [ride] { @spot == old @spot }
+  claim every pub method except [ride, tip_over] { @heading == old @heading }
+
   // **Digging.** Nothing comes off while something rests on it, and nothing comes off for free.
   claim every pub method { pile.leaves_supports((old @load).items, @load.items) }
   claim every pub method except [strap, deliver, lift_newest, tip_over] { @load == old @load }
@@ -86,8 +91,34 @@ pub fn Day.post(edit self, job: Job) {
   @offers.push(job)
 }
 
+// **Corners.** This goes by the compass and by each item's weight, and doesn't use `turn_to`,
+// `lean` or `judge`. What counts is the square that the bike is in.
+pub spec fn tips(day: Day, direction: Direction) -> Bool {
+  lean = pile.moment(day.load.items)
+  turns_right = direction == right_of(day.heading)
+  turns_left = day.heading == right_of(direction)
+  is_tight = day.city.at(day.spot) is not :avenue
+  lean.abs() > 24 or (is_tight and ((lean < -6 and turns_right) or (lean > 6 and turns_left)))
+}
+
+spec fn right_of(heading: Direction) -> Direction {
+  match heading {
+    :north => :east
+    :east => :south
+    :south => :west
+    :west => :north
+  }
+}
+
+pub spec fn has_room(day: Day, direction: Direction) -> Bool {
+  fits(day.load, day.city.at(day.spot.next(direction)))
+}
+
 // What would happen if the bike rode one square that way.
 pub fn Day.verdict(self, direction: Direction) -> Verdict {
+  claim (result is :blocked(_)) == not has_room(self, direction)
+  claim (result is :tips) == (has_room(self, direction) and tips(self, direction))
+
   ahead = @city.at(@spot.next(direction))
   handling.judge(@load, @city.at(@spot), @heading.turn_to(direction), ahead)
 }
@@ -97,9 +128,11 @@ pub fn Day.ride(edit self, direction: Direction) -> Verdict {
   require @ground.is_empty()
 
   claim result == (old self).verdict(direction) and @load == old @load
-  claim (result is :blocked(_)) == not fits(@load, (old @city).at((old @spot).next(direction)))
+  claim (result is :blocked(_)) == not has_room(old self, direction)
   claim if result is :clear {
     @spot == (old @spot).next(direction)
+      and @heading == direction
+      and @clock == old @clock + if right_of(right_of(direction)) == old @heading { 6 } else { 2 }
   } else {
     identical(self, old self)
   }
@@ -141,6 +174,11 @@ pub fn Day.pick_up(edit self) {
 pub fn Day.load_with(self, side: Side) -> Pile {
   require not @ground.is_empty()
 
+  claim result.items.last() is some(item)
+    and result.items == @load.items + [item]
+    and item.job == @ground[0].job
+    and item.side == side
+
   var load = copy @load
   load.strap(@ground[0].job, side)
   load
@@ -150,8 +188,10 @@ pub fn Day.load_with(self, side: Side) -> Pile {
 pub fn Day.strap(edit self, side: Side) {
   require not @ground.is_empty()
 
+  // **Fit.** It's refused only if the load wouldn't fit.
+  claim fails == not fits((old self).load_with(side), @city.at(@spot))
+  claim if fails { identical(self, old self) } else { @load == (old self).load_with(side) }
   claim @clock == old @clock
-  claim if fails { identical(self, old self) }
 
   load = @load_with(side)
   if handling.obstacle(load, @city.at(@spot)) is some(obstacle) { fail obstacle }
