@@ -22,7 +22,7 @@
 - Turning back takes 4 more minutes, and is safe for a lopsided load. Strapping on, handing over and a refused move take no time.
 - Items that were lifted off have to be strapped back on, or left, before the bike moves. They can go on any side, in any order.
 - A spill takes 20 minutes, and 10 for each item. The bike stays in its square, facing the way that it tried to go. The eggs, cake, mirror and television break, and those jobs are lost.
-- An item that's left at its own door before it's due goes back on offer. Otherwise leaving it loses the job, after a question, and there's no fine.
+- An item that's left at its own door, up to and including the minute that it's due, goes back on offer. Otherwise leaving it loses the job, after a question, and there's no fine.
 - There are up to six jobs at once, never two with the same cargo or address. Each morning has a sofa. Addresses show on the map before their streets do.
 - A job that isn't picked up by its deadline is withdrawn. Lateness is judged after the digging, and half a fare is rounded down.
 - The day ends at 18:00, or sooner if no job is open and no new one could be finished. A delivery that was begun before then is paid, and cargo that's still aboard isn't.

@@ -102,6 +102,9 @@ pub fn App.handle(edit self, command: Command) {
       and delivery.job.to == old @day.spot
   }
 
+  // Without a yes, no cargo is lost. An offer can only lapse.
+  claim if command is not :yes { day.only_lapses(old @day, @day) }
+
   question = @question.take()
   @notice = none
   if question is some(asked) {
@@ -224,6 +227,7 @@ fn App.fill_board(edit self) {
   claim identical(self, App { ..old self, day: @day, rng: @rng })
   claim @day.spills == old @day.spills and @day.deliveries == old @day.deliveries
   claim @day.spot == old @day.spot and @day.heading == old @day.heading
+  claim @day.clock == old @day.clock and @day.lost == old @day.lost
 
   loop {
     open = @day.open_jobs()

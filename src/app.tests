@@ -73,6 +73,22 @@ test "the day ends at closing time, and the next one keeps the map" {
   expect game.day.chart == evening.chart and game.past_earnings == [0]
 }
 
+// Picks up some eggs, and takes ten minutes to lift them off again at the same door.
+fn game_with_eggs_due_in(minutes: Int) -> App {
+  var game = game_with([".."], [])
+  game.day.post(Job { ..job_for(:a, :eggs), due: schedule.opening + minutes })
+  game.play([:act, :act, :lift])
+  game
+}
+
+test "cargo can be handed back at its door on the very minute that it's due, and not the next" {
+  var on_time = game_with_eggs_due_in(10), overdue = game_with_eggs_due_in(9)
+  on_time.handle(:leave)
+  overdue.handle(:leave)
+  expect on_time.question is none and on_time.day.offers.size == 1
+  expect overdue.question == :give_up and overdue.day.offers.is_empty()
+}
+
 test "overdue cargo can't be handed back at its door, so leaving it there takes a yes too" {
   var game = game_with([".."], [])
   game.day.post(Job { ..job_for(:a, :eggs), due: schedule.opening })

@@ -46,7 +46,15 @@ pub type Day {
   }
   claim every pub method except [deliver] { @deliveries == old @deliveries }
   claim every delivery in @deliveries { delivery.paid == fare_owed(delivery.job, delivery.time) }
+  claim every pub method except [leave_loose, tip_over] { only_lapses(old self, self) }
   claim every pub method except [tip_over] { @spills == old @spills }
+
+// Whether each job that's newly lost was an offer that nobody picked up by its deadline.
+pub spec fn only_lapses(before: Day, after: Day) -> Bool {
+  every job in after.lost {
+    before.lost.has(job) or (before.offers.has(job) and job.due < after.clock)
+  }
+}
 
 // In full if it's on time, and half if it's late.
 pub spec fn fare_owed(job: Job, time: Int) -> Int {
@@ -151,6 +159,7 @@ pub fn Day.ride(edit self, direction: Direction) -> Verdict {
 fn Day.pass_time(edit self, minutes: Int) {
   claim identical(self, Day { ..old self, clock: @clock, offers: @offers, lost: @lost })
   claim @clock == old @clock + minutes
+  claim only_lapses(old self, self) and every offer in @offers { @clock <= offer.due }
   claim every job: Job { times_held(self, job) == times_held(old self, job) }
 
   now = @clock + minutes
@@ -236,6 +245,7 @@ pub fn Day.lift_newest(edit self) {
 
   claim @load.items == (old @load).items[..(old @load).items.size - 1]
   claim @ground.size == old @ground.size + 1 and @clock == old @clock + 10
+  claim @ground[1..] == old @ground and @ground[0].job == (old @load).items[@load.items.size].job
 
   newest = @load.take_newest()
   @set_down([newest])
@@ -259,7 +269,15 @@ pub fn Day.can_hand_back(self) -> Bool {
 pub fn Day.leave_loose(edit self) {
   require not @ground.is_empty()
 
-  claim @ground == (old @ground)[1..]
+  // It can be handed back up to and including the minute that it's due.
+  spec left = (old @ground)[0].job
+  claim if left.from == @spot and @clock <= left.due {
+    @offers == old @offers + [left] and @lost == old @lost
+  } else {
+    @offers == old @offers and @lost == old @lost + [left]
+  }
+
+  claim @ground == (old @ground)[1..] and @clock == old @clock
 
   is_still_on_offer = @can_hand_back()
   job = @ground.remove(0).job
@@ -274,8 +292,29 @@ pub fn Day.tip_over(edit self, direction: Direction) -> List<Job> {
   claim @spills == old @spills + 1 and @load.items.is_empty() and @heading == direction
   claim @clock == old @clock + 20 + 10 * (old @load).items.size
 
+  // All that's fragile breaks, and all the rest is there to be strapped back on.
+  claim every job: Job {
+    if job.cargo.is_fragile {
+      result.count(each => each == job) == pile.copies((old @load).items, job)
+        and @ground.count(each => each.job == job) == 0
+    } else {
+      result.count(each => each == job) == 0
+        and @ground.count(each => each.job == job) == pile.copies((old @load).items, job)
+    }
+  }
+
   var broken = List<Job>()
   while not @load.items.is_empty() {
+    invariant every job: Job {
+      broken.count(each => each == job)
+          + @ground.count(each => each.job == job)
+          + pile.copies(@load.items, job)
+        == pile.copies((old @load).items, job)
+    }
+
+    invariant broken.all(each => each.cargo.is_fragile)
+    invariant @ground.all(each => not each.job.cargo.is_fragile)
+
     @lift_newest()
     if @ground[0].job.cargo.is_fragile {
       job = @ground.remove(0).job
@@ -301,6 +340,9 @@ fn Day.set_down(edit self, lifted: [Item]) {
   })
 
   claim @clock == old @clock + 10 * lifted.size and @ground.size == old @ground.size + lifted.size
+  claim only_lapses(old self, self)
+  claim @ground[lifted.size..] == old @ground
+  claim every at in 0..lifted.size { @ground[lifted.size - 1 - at].job == lifted[at].job }
   claim every job: Job {
     times_held(self, job) == times_held(old self, job) + pile.copies(lifted, job)
   }

@@ -93,6 +93,18 @@ test "a spill breaks what's fragile, costs time, and leaves the bike facing the 
   expect today.ride(:east) == :clear
 }
 
+// The hens make this load lopsided, whatever is on top.
+fn breaks_in_a_spill(cargo: Cargo) -> Bool {
+  var today = day_with([".."], [(:hens, :left), (cargo, :top)])
+  broken = today.tip_over(:east)
+  expect today.lost == broken and today.ground.size + broken.size == 2
+  not broken.is_empty()
+}
+
+test "the eggs, cake, mirror and television break in a spill, and nothing else does" {
+  expect Cargo.all.filter(breaks_in_a_spill) == [:eggs, :cake, :mirror, :telly]
+}
+
 test "delivering a counterweight leaves a load that has to be repacked" {
   var today = day_with(["..."], [(:goat, :left), (:fridge, :right)])
   _ = today.ride(:east)

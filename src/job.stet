@@ -20,6 +20,10 @@ pub table Cargo | title: Str | width: Int | height: Int | weight: Int | is_fragi
   sofa   | "sofa"        | 6 | 2 | 8 | false | 28
 }
 
+claim every cargo: Cargo {
+  cargo.is_fragile == (cargo is :eggs | :cake | :mirror | :telly)
+}
+
 // The letter that a job goes by. No two jobs that are open at once have the same one.
 pub type Tag = a | b | c | d | e | f
 
