@@ -229,7 +229,16 @@ fn App.fill_board(edit self) {
   claim @day.spot == old @day.spot and @day.heading == old @day.heading
   claim @day.clock == old @day.clock and @day.lost == old @day.lost
 
+  // **Fair work.** A new job is judged from where the rider really is, and when.
+  claim every offer in @day.offers {
+    (old @day).offers.has(offer) or dispatch.can_be_done(@day.city, @day.spot, @day.clock, offer)
+  }
+
   loop {
+    invariant every offer in @day.offers {
+      (old @day).offers.has(offer) or dispatch.can_be_done(@day.city, @day.spot, @day.clock, offer)
+    }
+
     open = @day.open_jobs()
     situation = Situation { rider: @day.spot, now: @day.clock, open, waiting: @day.offers }
     job = dispatch.next_job(edit @rng, @day.city, situation) else return

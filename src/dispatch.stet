@@ -1,6 +1,6 @@
 // Makes up the jobs that people phone in.
 import random { Rng }
-import ./city { City }
+import ./city { City, Terrain }
 import ./grid { Direction, Spot }
 import ./handling
 import ./job { Cargo, Job, Tag }
@@ -25,9 +25,52 @@ const sofa_chance = 0.2
 // Where the rider is, when, and with which jobs open. Those in `waiting` haven't been picked up.
 pub data Situation { rider: Spot, now: Int, open: [Job], waiting: [Job] }
 
+// **Fair work.** There's a way for the empty bike to the cargo, and a way on with that on top. At 2
+// minutes a square, and 4 to turn back before each leg, they end by the deadline and before 18:00.
+pub spec fn can_be_done(town: City, rider: Spot, now: Int, job: Job) -> Bool {
+  any approach: Int {
+    any trip: Int {
+      has_way(town, 2, 2, rider, job.from, approach)
+        and has_way(town, max(2, job.cargo.width), 2 + job.cargo.height, job.from, job.to, trip)
+        and now + 2 * (approach + trip) + 8 <= min(job.due, 18 * 60 - 1)
+    }
+  }
+}
+
+// Whether a load of this size can get from one spot to the other in so many moves.
+spec fn has_way(town: City, width: Int, height: Int, from: Spot, to: Spot, moves: Int) -> Bool {
+  if moves <= 0 { return moves == 0 and to == from }
+  admits(town.at(to), width, height) and any before: Spot {
+    are_neighbors(before, to) and has_way(town, width, height, from, before, moves - 1)
+  }
+}
+
+spec fn are_neighbors(one: Spot, other: Spot) -> Bool {
+  (one.x - other.x).abs() + (one.y - other.y).abs() == 1
+}
+
+spec fn admits(terrain: Terrain, width: Int, height: Int) -> Bool {
+  width <= 9 and height <= 9 and match terrain {
+    :building | :canal => false
+    :avenue | :lane => true
+    :alley(gap) => width <= gap
+    :arch(headroom) => height <= headroom
+  }
+}
+
 // Returns a job that an empty bike could do on time, with a letter, a cargo and addresses that no
 // open job has. It's none if the board is full, or no job was found that could be done today.
 pub fn next_job(edit rng: Rng, town: City, situation: Situation) -> Job? {
+  claim if result is some(job) { can_be_done(town, situation.rider, situation.now, job) }
+  claim if result is some(job) {
+    job.due <= 18 * 60 and every other in situation.open {
+      other.tag != job.tag
+        and other.cargo != job.cargo
+        and not [other.from, other.to].has(job.from)
+        and not [other.from, other.to].has(job.to)
+    }
+  }
+
   Situation { rider, now, open, waiting } = situation
   tag = try Tag.all.first_where(each => not open.any(other => other.tag == each))
   cargo = try choose_cargo(edit rng, situation)
@@ -43,6 +86,7 @@ pub fn next_job(edit rng: Rng, town: City, situation: Situation) -> Job? {
     draft = Job { tag, cargo, from, to: from, fare: 0, due: now }
     var load = Pile.new()
     load.strap(draft, :top)
+    prove load.width() == max(2, cargo.width) and load.height() == 2 + cargo.height
     trips = distances(town, load, from)
     destinations = addresses.filter(to => {
       trips.get(to) is some(trip)
@@ -61,6 +105,8 @@ pub fn next_job(edit rng: Rng, town: City, situation: Situation) -> Job? {
 
 // Shuffles the addresses, and then puts those in the neighborhood of `near` first.
 fn by_preference(edit rng: Rng, take addresses: List<Spot>, near: Spot?) -> List<Spot> {
+  claim every address in result { (old addresses).has(address) }
+
   rng.shuffle(edit addresses)
   if near is some(center) {
     addresses.sort_by(address => address.blocks_to(center) / neighborhood)
@@ -86,12 +132,25 @@ fn choose_cargo(edit rng: Rng, situation: Situation) -> Cargo? {
 
 // The fewest squares to each spot that a steady load can reach.
 fn distances(town: City, load: Pile, from: Spot) -> Map<Spot, Int> {
+  spec width = load.width()
+  spec height = load.height()
+  claim every spot, moves in result { has_way(town, width, height, from, spot, moves) }
+
   var found = Map.of_pairs([(from, 0)]), pending = Deque<Spot>()
   pending.push_back(from)
   while pending.pop_front() is some(spot) {
+    invariant every each, moves in found {
+      moves >= 0 and has_way(town, width, height, from, each, moves)
+    }
+
     for direction in Direction.all {
+      invariant every each, moves in found {
+        moves >= 0 and has_way(town, width, height, from, each, moves)
+      }
+
       next = spot.next(direction)
       if not found.has(next) and handling.obstacle(load, town.at(next)) is none {
+        prove are_neighbors(spot, next) and admits(town.at(next), width, height)
         found[next] = found[spot] + 1
         pending.push_back(next)
       }

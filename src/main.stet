@@ -5,7 +5,15 @@ import screen_io { ScreenIo }
 import terminal
 import extra/term_ui as ui
 import ./app { App }
+import ./day { Day }
 import ./view
+
+// Nothing goes around the claims on these two methods.
+claim never uses Day.post except [App.fill_board]
+claim never uses Day.ride except [App.handle]
+claim never uses Day.deliver except [App.handle]
+claim never uses Day.leave_loose except [App.handle]
+claim never uses Day.tip_over except [App.handle]
 
 // Ride a motorbike through unmapped lanes, under a growing pile of cargo.
 data Options {

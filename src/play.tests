@@ -2,6 +2,7 @@
 import extra/tui
 import ./app { App, Command }
 import ./courier
+import ./grid { Direction }
 import ./job { Job }
 import ./pile { Side }
 import ./schedule
@@ -50,6 +51,21 @@ test "so can each job that's phoned in later, until there's no time for more" (s
   var next = game.day.offers.first()
   while next is some(job) { next = do_alone(edit game, job).first() }
   expect game.day.clock > schedule.closing - 120
+}
+
+// The last of these have no time to spare, since they're due at closing time.
+test "so can each job that replaces a lapsed one, whichever way the rider is facing" (seed: u32) {
+  set_time_limit(120s)
+  var game = App.new(seed)
+  ways = each([Direction.east, :west], [Direction.north, :south])
+  while game.phase() is :riding {
+    known = game.day.offers
+    game.handle(:arrow(if game.day.heading == ways[0] { ways[1] } else { ways[0] }))
+    for job in game.day.offers.filter(offer => not known.has(offer)) {
+      var attempt = copy game
+      _ = do_alone(edit attempt, job)
+    }
+  }
 }
 
 // Random keys would seldom find a door, so some steps ride to one.
