@@ -116,3 +116,94 @@ test "whatever a rider does, the screen makes sense and there's a way home" (
 
   expect today.spot == streets.depot
 }
+
+// Uses the player's own commands, each of which has to get something done.
+fn shed_all_cargo(edit game: App) {
+  if game.question is not none or game.shows_help { game.handle(:no) }
+  while game.phase() is not :evening and game.day.ground.size + game.day.load.items.size > 0 {
+    before = game.day
+    if game.phase() is :packing {
+      courier.give_up_next(edit game)
+      expect game.day.ground.size == before.ground.size - 1
+    } else {
+      game.handle(:lift)
+      expect game.day.load.items.size == before.load.items.size - 1
+    }
+  }
+}
+
+test "whatever a rider has done, the keys can empty the bike and ride it home" (
+  seed: u32,
+  steps: Steps,
+) {
+  set_time_limit(120s)
+  var game = App.new(seed)
+  for step in steps { take_step(edit game, step) }
+  shed_all_cargo(edit game)
+  if game.phase() is :riding { courier.ride_to(edit game, streets.depot) }
+  expect game.day.spot == streets.depot or game.phase() is :evening
+}
+
+// Tries each move on a copy, and compares what happens with what the screen said of it.
+fn check_moves(game: App) {
+  lines = view.draw(game).text().lines().map(line => line.char_list())
+  for row, direction in Direction.all {
+    var tried = copy game
+    tried.handle(:arrow(direction))
+    warning = wording.message(tried).0
+    is_warned = tried.question is not none
+    if is_warned { tried.handle(:yes) }
+    has_tipped = tried.day.spills > game.day.spills
+    has_moved = tried.day.spot != game.day.spot
+
+    ahead = game.day.spot.next(direction)
+    advice = text_at(lines, 52, 16 + row, 28)
+    expect (text_at(lines, 2 * ahead.x, 1 + ahead.y, 2) == "!!") == has_tipped
+    expect advice.contains("WILL TIP THE BIKE") == has_tipped and is_warned == has_tipped
+    expect (advice.contains("straight on") or advice.contains("turn")) == has_moved
+    if has_tipped {
+      expect warning.contains("costs {tried.day.clock - game.day.clock} min")
+    }
+  }
+}
+
+fn text_at(lines: [List<Char>], column: Int, row: Int, width: Int) -> Text {
+  var text = ""
+  for at in column..column + width { text.push_char(lines[row].get(at) else ' ') }
+  text
+}
+
+// Compares the digging that the screen quotes with what a delivery then costs.
+fn check_digging(game: App) {
+  var tried = copy game
+  tried.handle(:act)
+  minutes = tried.day.clock - game.day.clock
+  quote = if minutes == 0 { "Space delivers" } else { "to lift, {minutes} min." }
+  expect view.draw(game).text().contains(quote)
+  expect wording.message(tried).0.contains("Digging took {minutes} min.") == (minutes > 0)
+}
+
+test "the screen flags just the moves that tip, and quotes what's then charged" (
+  seed: u32,
+  sides: [Side; 4],
+) {
+  set_time_limit(120s)
+  var game = App.new(seed)
+  for side in sides {
+    take_step(edit game, :visit(0, side))
+    if game.phase() is :packing { courier.give_up_next(edit game) }
+    if game.phase() is not :riding { return }
+    check_moves(game)
+  }
+
+  ways = courier.routes_with(game, game.day.load)
+  for job in game.day.load.jobs() {
+    var rider = copy game
+    for direction in ways.get(job.to) else continue {
+      if rider.phase() is :riding { check_moves(rider) }
+      rider.handle(:arrow(direction))
+    }
+
+    if rider.phase() is :riding { check_digging(rider) }
+  }
+}

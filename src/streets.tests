@@ -1,3 +1,6 @@
+import ./handling
+import ./pile { Pile }
+
 fn city_of(seed: u32) -> City {
   var rng = random.new(seed)
   lay_out(edit rng)
@@ -21,6 +24,13 @@ test "every road can be reached from the depot" (seed: u32) {
       expect town.at(Spot { x, y }).is_road() == reached.has(Spot { x, y })
     }
   }
+}
+
+test "every road has room for an empty bike" (seed: u32) {
+  town = city_of(seed)
+  expect city.spots().all(spot => {
+    town.at(spot).is_road() == (handling.obstacle(Pile.new(), town.at(spot)) is none)
+  })
 }
 
 test "no junction is an alley or an arch" (seed: u32) {
