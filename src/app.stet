@@ -102,6 +102,12 @@ pub fn App.handle(edit self, command: Command) {
       and delivery.job.to == old @day.spot
   }
 
+  // Cargo that's been brought to its address is always taken, however late.
+  claim if command is :act and can_steer(old self) and old @question is none {
+    (@day.deliveries.size == old @day.deliveries.size + 1)
+      == (old @day).load.items.any(item => item.job.to == old @day.spot)
+  }
+
   // Without a yes, no cargo is lost. An offer can only lapse.
   claim if command is not :yes { day.only_lapses(old @day, @day) }
 

@@ -45,6 +45,38 @@ test "a job is picked up, strapped to the chosen side and delivered" {
   expect game.day.earnings() == 10
 }
 
+fn cargo_on_ground(game: App) -> List<Cargo> { game.day.ground.map(each => each.job.cargo) }
+
+test "while packing, down lifts another item off, and Tab puts the next one first" {
+  var game = game_with([".."], [(:rice, :top), (:eggs, :top)])
+  game.play([:lift, :arrow(:south)])
+  expect cargo_on_ground(game) == [:rice, :eggs]
+  game.handle(:skip)
+  expect cargo_on_ground(game) == [:eggs, :rice]
+}
+
+test "a side is chosen for one item only, and the next is offered the side that it came from" {
+  var game = game_with([".."], [(:rice, :top), (:gas, :top), (:eggs, :top)])
+  game.play([:lift, :lift, :arrow(:west)])
+  expect game.shown_load().lean() == -9 and game.day.load.lean() == 0
+  game.handle(each(Command.act, :lift, :skip, :leave, :no))
+  expect game.side() == :top and game.question is none
+}
+
+test "a rider is told why an item can't be strapped on" {
+  var game = game_with(["3."], [(:eggs, :top)])
+  game.play([:lift, :arrow(:west), :act])
+  expect game.notice == :blocked(:too_wide(3)) and cargo_on_ground(game) == [:eggs]
+}
+
+test "a rider is told when an offer lapses" {
+  var game = game_with([".."], [])
+  offer = Job { ..job_for(:a, :eggs), due: schedule.opening + 1 }
+  game.day.post(offer)
+  game.handle(:arrow(:east))
+  expect game.notice == :withdrawn(offer)
+}
+
 test "looking at a job and leaving it costs nothing" {
   var game = game_with([".."], [])
   game.day.post(job_for(:a, :eggs))
@@ -71,6 +103,22 @@ test "the day ends at closing time, and the next one keeps the map" {
   game.handle(:yes)
   expect game.day.clock == schedule.opening and game.day.offers.size == 6
   expect game.day.chart == evening.chart and game.past_earnings == [0]
+  expect game.day.spot == streets.depot and game.day.city == evening.city
+}
+
+test "the day ends early once there's no more work" {
+  var game = game_with([".."], [(:eggs, :top)])
+  game.play([:arrow(:east), :act])
+  expect game.phase() == :evening and game.day.clock == schedule.opening + 2
+}
+
+test "a delivery that's begun before closing time is paid, and cargo that's still aboard isn't" {
+  var game = game_with(["..."], [(:rice, :top), (:eggs, :top)])
+  game.play([:arrow(:east), :arrow(:east), :arrow(:west)])
+  while game.day.clock < schedule.closing - 2 { game.play([:arrow(:east), :arrow(:west)]) }
+  game.handle(:act)
+  expect game.day.clock == schedule.closing + 8 and game.phase() == :evening
+  expect game.day.earnings() == 5 and cargo_on_ground(game) == [:eggs]
 }
 
 // Picks up some eggs, and takes ten minutes to lift them off again at the same door.
