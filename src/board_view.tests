@@ -14,3 +14,8 @@ test "the board says what each job pays, when it's due and what buries it" {
     "E  goat        ↔3 ∩2 30kg  $5 late!    on ground",
   ]
 }
+
+test "a job isn't shown as late on the minute that it's due" {
+  job = job_for(:a, :eggs)
+  expect deadline_for(job, job.due).0 == "by 12:00" and deadline_for(job, job.due + 1).0 == "late!"
+}

@@ -25,3 +25,8 @@ test "each place to strap an item says what it would do to the load" {
     "topples, buries C",
   ]
 }
+
+test "an avenue is shown to have room for the turn that would tip the bike in a lane" {
+  rows = rows_of(draw_moves(day_with([":."], [(:hens, :left)])))
+  expect rows[0] == "Room to turn wide" and rows[2] == "→ turn right"
+}

@@ -1,3 +1,4 @@
+import ./pile { Side }
 import ./sketch { pile_of }
 
 test "each picture is exactly the size of its cargo" {
@@ -31,4 +32,9 @@ test "a load that's all on one side is still shown whole" {
 
 test "a sofa that's propped up by something tall is shown strapped to the rack" {
   expect draw(pile_of([(:mirror, :left), (:sofa, :top)])).text().contains("// ┊┊")
+}
+
+test "a lopsided load is said to turn toward its heavy side" {
+  side = each(Side.left, :right)
+  expect draw(pile_of([(:hens, side)])).text().contains("Tight turns: {side.name} only")
 }

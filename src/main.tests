@@ -53,3 +53,10 @@ test "what each day paid is printed on the way out" {
   Stdin.after(2s, "{"ad".repeat(30)}yqy")
   expect main() == 0 and Stdout.out.ends_with("City 7, day 1: $16\nCity 7, day 2: $0\n")
 }
+
+test "so is what an unfinished day has paid" {
+  run_as_written()
+  Env.arguments = ["--city", "7"]
+  Stdin.after(1s, " aaaaaa  ddddwwddwwwwdd qy")
+  expect main() == 0 and Stdout.out.ends_with("City 7, day 1: $32\n")
+}

@@ -18,3 +18,8 @@ test "a move that would tip the bike is flagged on the square that it leads to" 
   expect top_row(day_with([".."], [(:hens, :left)])).starts_with("/\\!!")
   expect top_row(day_with([".."], [(:hens, :right)])).starts_with("/\\⌂A")
 }
+
+test "all that hasn't been seen is hidden" {
+  lines = draw(day_with([".."], []), Pile.new()).text().lines()
+  expect lines[2..].all(line => line == "░░".repeat(city.columns)) and lines.size == city.rows
+}

@@ -136,6 +136,19 @@ test "a late sofa counts for half its $32 wherever the score is shown" {
   expect screen_after(edit game, "ad".repeat(60)).contains("before this one paid $16.")
 }
 
+test "a sofa that's delivered on the minute that it's due isn't called late" {
+  var game = App.new(7)
+  dawdling = "{"da".repeat(13)}dddaaar "
+  at_the_door = screen_after(edit game, "{fetch_sofa} {dawdling}ddddwwddwwwwdd ")
+  expect game.day.clock == game.day.deliveries[0].job.due
+  expect at_the_door.contains("Delivered the sofa for $32.")
+  expect screen_after(edit game, "ad".repeat(40)).contains("11:50 sofa        $32\n")
+
+  // It's still the best day after two with no fares.
+  two_more_days = "y{"ad".repeat(60)}".repeat(2)
+  expect screen_after(edit game, two_more_days).contains("before this one paid $32.")
+}
+
 test "the results list each delivery, and the best day so far" {
   var game = App.new(7)
   courier.work_all_day(edit game, 3)

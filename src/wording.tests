@@ -18,3 +18,11 @@ test "every customer's request fits on the screen" {
   today.pick_up()
   expect tui.display_width(packing_text(today)) <= 80
 }
+
+test "a customer says whether the cargo is fragile" {
+  var today = day_with([".."], [])
+  cargo = each(Cargo.all)
+  today.post(job_for(:a, cargo))
+  today.pick_up()
+  expect packing_text(today).contains(", fragile:") == cargo.is_fragile
+}
