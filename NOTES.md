@@ -1,6 +1,8 @@
 # Notes
 
 ## Open questions
+- SPEC.md says that the day's fares depend on combining jobs, and the help page says so too, but the balance may not bear that out. By the owner's measure in cities 0 to 7, a rider who takes one near, well-paid job at a time averages $194, and the tests' robot $196 with three aboard. The balance has been left as it is. Should combining pay more?
+- Rule 6 holds at the moment that a job is phoned in, for an empty bike. An offer that has waited, or was handed back, stays on the board until it's due, even once it can't be done on time. Should it be withdrawn sooner?
 - SPEC.md gives unloading "a fixed cost per item", but not in what. Here it's time: 10 minutes for each item that has to be lifted off first. The item being delivered is handed over for free.
 - It says that a move that would tip the bike is flagged, but not whether it may still be made. Here it may, once the rider has said yes to the warning.
 - It doesn't say which way a lopsided load can turn. Here it's toward its heavy side, as a rider leans into a bend.
@@ -20,6 +22,7 @@
 - Lean is the sum of each item's weight, in tens of kilograms, times its distance from the middle, in half units. Height doesn't affect it.
 - Every corner is tight except on an avenue or in a market. What counts is the square that the bike turns in.
 - Turning back takes 4 more minutes, and is safe for a lopsided load. Strapping on, handing over and a refused move take no time.
+- Only y agrees to a question. Any other key that the game uses turns it down, and at a warning about a move, an arrow also steers.
 - Items that were lifted off have to be strapped back on, or left, before the bike moves. They can go on any side, in any order.
 - A spill takes 20 minutes, and 10 for each item. The bike stays in its square, facing the way that it tried to go. The eggs, cake, mirror and television break, and those jobs are lost.
 - An item that's left at its own door, up to and including the minute that it's due, goes back on offer. Otherwise leaving it loses the job, after a question, and there's no fine.

@@ -19,7 +19,7 @@ It needs a UTF-8 terminal of at least 80 by 24, and opens on a page that explain
 - An alley `↔4` takes loads up to 4 wide, and an arch `∩5` loads up to 5 high. Signs turn red when your load won't fit.
 - To deliver something, you lift off everything that rests on it or hangs from it, at 10 minutes an item. Riding a square takes 2.
 - With a lean over 6, you can turn tightly only toward the heavy side. Over 24, any move tips the bike. Such moves are marked `!!`, and are made only if you then press y.
-- Jobs often run the same way, and carrying several at once is how to earn more.
+- Jobs often run the same way, and you can carry several at once.
 
 ## What's proved
 - The whole load always fits the square that the bike is in, and a move is blocked only if the load doesn't fit the next square.
@@ -32,6 +32,6 @@ It needs a UTF-8 terminal of at least 80 by 24, and opens on a page that explain
 - How a load's lean is added up, where a new item lands, and that "rests on" matches the picture.
 - That the screen shows the warnings, signs and costs, and that keys give the right commands.
 - That every road can be reached, that each new job can be done on time by an empty bike, and that a rider can always get home by leaving cargo behind. These are tried in generated cities.
-- That combining jobs pays. A robot courier earns at least a fifth more with three at a time than with one.
+- That one robot courier, over cities 0 to 7, earns at least a fifth more with up to three jobs aboard than with one. It heads for the nearest door and ignores fares and deadlines, so this doesn't show that combining jobs beats choosing single jobs well.
 
 That an action suits the moment, such as riding only when nothing is on the ground, is checked at run time.

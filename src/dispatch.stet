@@ -15,8 +15,7 @@ const longest_trip = 36
 const least_slack = 90
 const most_slack = 200
 
-// Most jobs start and end close to where a waiting one does, which is what makes it pay to combine
-// them.
+// Most jobs start and end close to where a waiting one does, so that they can be combined.
 const companion_chance = 0.7
 const neighborhood = 6
 

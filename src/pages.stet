@@ -56,7 +56,8 @@ pub fn draw_help(edit frame: Frame) {
 
 const receipts_per_column = 12
 
-// A rider who knows the streets makes about $140 with one job at a time, and $190 with three.
+// The tests' robot, which heads for the nearest door, makes about $140 with one job at a time, and
+// $190 with three.
 table verdict(earnings: Int) -> Str {
   0         => "It was a nice day for a ride."
   1..=69    => "That nearly covers the petrol."

@@ -21,7 +21,9 @@ fn earnings_in_eight_cities(capacity: Int) -> Int {
   total
 }
 
-test "combining jobs pays at least a fifth more than taking them one at a time" {
+// This compares the robot with itself. It ignores fares and deadlines, so it's a weak one-job
+// rider, and beating it doesn't show that combining jobs beats choosing single ones well.
+test "the nearest-door robot earns a fifth more with room for three jobs than for one" {
   set_time_limit(120s)
   expect 5 * earnings_in_eight_cities(3) >= 6 * earnings_in_eight_cities(1)
 }
