@@ -77,16 +77,18 @@ pub fn App.handle(edit self, command: Command) {
   // No page covers the warning.
   claim if @question is some(:tip(_)) { @phase() is :riding and not @shows_help }
 
-  // **Fit** and **Corners.** On the road, an arrow moves the bike if there's room and it wouldn't
-  // tip, and warns if it would. Nothing else moves the bike, until the next day.
+  // **Fit** and **Corners.** On the road, an arrow does just what the verdict says. Nothing else
+  // moves the bike, until the next day.
   claim if command is :arrow(direction) and can_steer(old self) {
-    if day.has_room(old @day, direction) and not day.tips(old @day, direction) {
-      @day.spot == (old @day).spot.next(direction) and @day.heading == direction
-    } else {
-      identical(@day, old @day) and (@question is not none) == day.has_room(@day, direction)
+    match (old @day).verdict(direction) {
+      :clear => @day.spot == (old @day).spot.next(direction) and @day.heading == direction
+      :tips => identical(@day, old @day) and @question == :tip(direction)
+      :blocked(_) => identical(@day, old @day) and @question is none
     }
-  } else {
-    @day.spot == old @day.spot or @past_earnings != old @past_earnings
+  }
+
+  claim if @day.spot != old @day.spot and @past_earnings == old @past_earnings {
+    command is :arrow(_) and can_steer(old self)
   }
 
   // **Fares.** What's been paid stays paid, and a day's total goes on record as the next begins.

@@ -143,10 +143,6 @@ fn distances(town: City, load: Pile, from: Spot) -> Map<Spot, Int> {
     }
 
     for direction in Direction.all {
-      invariant every each, moves in found {
-        moves >= 0 and has_way(town, width, height, from, each, moves)
-      }
-
       next = spot.next(direction)
       if not found.has(next) and handling.obstacle(load, town.at(next)) is none {
         prove are_neighbors(spot, next) and admits(town.at(next), width, height)

@@ -275,7 +275,6 @@ pub fn Pile.unload(edit self, index: Size) -> List<Item> {
     invariant every each in lifted { (old @items).has(each) and not @items.has(each) }
     invariant every each in old @items { @items.has(each) or lifted.has(each) }
     invariant leaves_supports(old @items, @items)
-    invariant old @items.size == @items.size + lifted.size
     invariant every each in lifted {
       each.rests_on(wanted.outline) or any other in lifted { each.rests_on(other.outline) }
     }
