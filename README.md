@@ -35,6 +35,7 @@ The proofs stop at the game's state, and say nothing of what's drawn. They cover
 ## What's only tested
 - That the screen shows the warnings, signs, costs and score, and that each day's total is printed on the way out. In generated cities, the flags and the quoted costs are compared with what then happens.
 - That the other keys give the right commands, and that y doesn't count with a modifier, in a paste or in a window that's too small.
+- When the day ends, and which square lies in each direction. The proofs rely on both.
 - Which item a new one hangs from at a side, and so how high it sits.
 - That there are jobs on offer at all, that no two open ones share a letter or an address, and that really riding a new job, with all its turns, delivers it on time.
 - That an empty bike can reach every road, and that a rider can always get home by leaving cargo behind, unless the day ends first. These are tried in generated cities.
