@@ -209,3 +209,31 @@ test "the screen flags just the moves that tip, and quotes what's then charged" 
     if rider.phase() is :riding { check_digging(rider) }
   }
 }
+
+// Picks up this many jobs, each on top, and rides to the address of the first.
+fn at_the_door_under(seed: u32, jobs: Int) -> App {
+  var game = App.new(seed)
+  for _ in 0..jobs { take_step(edit game, :visit(0, :top)) }
+  courier.ride_to(edit game, game.day.load.items[0].job.to)
+  game
+}
+
+test "digging is still quoted after a bump into the wall by the door" {
+  var game = at_the_door_under(7, 2)
+  wall = Direction.all.first_where(way => game.day.verdict(way) is :blocked(:no_road))
+  game.handle(:arrow(wall else panic("this door has a wall beside it")))
+  expect view.draw(game).text().contains("There's no road that way.")
+  check_digging(game)
+}
+
+test "and when an offer lapses just as the rider gets to the door" {
+  var game = App.new(128)
+  for side in [Side.top, :top, :top, :right] {
+    take_step(edit game, :visit(0, side))
+    if game.phase() is :packing { courier.give_up_next(edit game) }
+  }
+
+  courier.ride_to(edit game, game.day.load.items[2].job.to)
+  expect view.draw(game).text().contains("Someone else has taken the gas bottle.")
+  check_digging(game)
+}
