@@ -185,6 +185,18 @@ fn check_digging(game: App) {
   expect wording.message(tried).0.contains("Digging took {minutes} min.") == (minutes > 0)
 }
 
+// Whatever the rider presses first, if Space would then deliver, the screen has to quote for it.
+fn check_digging_after_any_key(game: App) {
+  others = [Command.act, :lift, :skip, :leave, :yes, :no, :help, :quit]
+  for command in Direction.all.map(direction => Command.arrow(direction)) + others {
+    var pressed = copy game
+    pressed.handle(command)
+    var tried = copy pressed
+    tried.handle(:act)
+    if tried.day.deliveries.size > pressed.day.deliveries.size { check_digging(pressed) }
+  }
+}
+
 test "the screen flags just the moves that tip, and quotes what's then charged" (
   seed: u32,
   sides: [Side; 4],
@@ -207,6 +219,7 @@ test "the screen flags just the moves that tip, and quotes what's then charged" 
     }
 
     if rider.phase() is :riding { check_digging(rider) }
+    check_digging_after_any_key(rider)
   }
 }
 
