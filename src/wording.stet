@@ -32,15 +32,17 @@ pub fn message(game: App) -> (Text, Style) {
   if game.question is some(question) { return (question_text(question, today), palette.alarm) }
   if game.notice is some(notice) { return notice_text(notice, game.shown_load()) }
   match game.phase() {
-    :riding => (doorstep_text(today), palette.strong)
+    :riding => (doorstep_text(today) else closing_text(today), palette.strong)
     :packing => (packing_text(today), palette.strong)
     :evening => ("", palette.plain)
   }
 }
 
-pub fn keys(game: App) -> Str {
+pub fn keys(game: App) -> Text {
   if game.question is not none { return "y yes   n no" }
   match game.phase() {
+    // A notice has taken the line above, and mustn't hide what Space would cost.
+    :riding if game.notice is not none and doorstep_text(game.day) is some(text) => text
     :riding => "arrows ride   Space pick up or deliver   r repack   ? help   q quit"
     :packing => "←↑→ choose   Space strap   Tab next item   ↓ lift one off   x leave it   ? help"
     :evening => "y ride again tomorrow   q quit"
@@ -102,7 +104,8 @@ fn obstacle_text(obstacle: Obstacle, load: Pile) -> Text {
   }
 }
 
-fn doorstep_text(today: Day) -> Text {
+// What Space would do, if the bike is at a door.
+fn doorstep_text(today: Day) -> Text? {
   if today.wanted_here() is some(index) {
     job = today.load.items[index].job
     above = today.load.burying(index).size
@@ -110,7 +113,10 @@ fn doorstep_text(today: Day) -> Text {
     return "Space digs out {name(job)}: {above.with_noun("item", "items")} to lift, {above * schedule.per_item_lifted} min."
   }
 
-  if today.offer_here() is some(index) { return "Space picks up {name(today.offers[index])}." }
+  today.offer_here().map(index => "Space picks up {name(today.offers[index])}.")
+}
+
+fn closing_text(today: Day) -> Text {
   if today.clock >= schedule.closing - 60 {
     "Work stops at {schedule.time_text(schedule.closing)}."
   } else {
