@@ -60,3 +60,17 @@ test "so is what an unfinished day has paid" {
   Stdin.after(1s, " aaaaaa  ddddwwddwwwwdd qy")
   expect main() == 0 and Stdout.out.ends_with("City 7, day 1: $32\n")
 }
+
+// In city 7 this fetches the sofa, and lifts it off again a square away from its door.
+const sofa_on_the_ground = " aaaaaa  dr"
+const reload_and_deliver = " dddwwddwwwwdd "
+
+// A terminal sends Alt and a key as Esc and that key.
+test "Alt-y doesn't give up the cargo that's being strapped on" {
+  run_as_written()
+  Env.arguments = ["--city", "7"]
+  Stdin.after(1s, sofa_on_the_ground)
+  Stdin.after(2s, "\x1by")
+  Stdin.after(3s, "{reload_and_deliver}qy")
+  expect main() == 0 and Stdout.out.ends_with("City 7, day 1: $32\n")
+}
