@@ -74,3 +74,18 @@ test "Alt-y doesn't give up the cargo that's being strapped on" {
   Stdin.after(3s, "{reload_and_deliver}qy")
   expect main() == 0 and Stdout.out.ends_with("City 7, day 1: $32\n")
 }
+
+test "Alt and a key does nothing, on the road, while packing or at the results" {
+  set_time_limit(120s)
+  run_as_written()
+  (before, after, printed) = each(
+    (" aaaaaa  d", "dddwwddwwwwdd ", "day 1: $32\n"),
+    (sofa_on_the_ground, reload_and_deliver, "day 1: $32\n"),
+    (" {"ad".repeat(55)}", "y", "day 2: $0\n"),
+  )
+  Env.arguments = ["--city", "7"]
+  Stdin.after(1s, before)
+  Stdin.after(2s, "\x1b{Char(each(u8(' ')..=u8('~')))}")
+  Stdin.after(9s, "{after}qy")
+  expect main() == 0 and Stdout.out.ends_with(printed)
+}
