@@ -89,3 +89,11 @@ test "Alt and a key does nothing, on the road, while packing or at the results" 
   Stdin.after(9s, "{after}qy")
   expect main() == 0 and Stdout.out.ends_with(printed)
 }
+
+test "Esc by itself still asks whether to leave the cargo" {
+  run_as_written()
+  Env.arguments = ["--city", "7"]
+  Stdin.after(1s, "{sofa_on_the_ground}\x1b")
+  Stdin.after(2s, "nqy")
+  expect main() == 0 and Stdout.out.contains("lose the fare?")
+}
