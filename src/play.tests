@@ -250,3 +250,38 @@ test "and when an offer lapses just as the rider gets to the door" {
   expect view.draw(game).text().contains("Someone else has taken the gas bottle.")
   check_digging(game)
 }
+
+// Spends exactly this long, and ends by riding into the square that the bike began in. Repacking
+// takes 10 minutes, and going back a square and returning takes 12.
+fn dawdle(edit game: App, minutes: Int) {
+  laps = [1, 2, 3, 4, 5].first_where(n => (minutes - 12 * n) % 10 == 0) else panic("it's even")
+  for _ in 0..(minutes - 12 * laps) / 10 {
+    game.handle(:lift)
+    game.handle(:act)
+  }
+
+  for _ in 0..2 * laps { turn_back(edit game) }
+}
+
+fn turn_back(edit game: App) {
+  back = Direction.all.first_where(way => game.day.heading.turn_to(way) is :back)
+  game.handle(:arrow(back else panic("every heading has an opposite")))
+}
+
+test "a job with the day's last deadline is paid in full on the last move that meets it" {
+  var game = App.new(7)
+  game.handle(:arrow(:east))
+  while game.day.offers.all(offer => offer.due <= schedule.closing - 10) { turn_back(edit game) }
+  job = copy (game.day.offers.max_by(offer => offer.due) else panic("there's an offer"))
+  courier.ride_to(edit game, job.from)
+  game.handle(:act)
+  courier.strap(edit game, :top)
+  courier.ride_to(edit game, job.to)
+
+  // The clock only shows even minutes.
+  last_minute = job.due - job.due % 2
+  dawdle(edit game, last_minute - game.day.clock)
+  expect game.day.clock == last_minute and game.day.spot == job.to
+  game.handle(:act)
+  expect game.day.earnings() == job.fare
+}
