@@ -47,6 +47,17 @@ pub fn App.new(seed: u32) -> App {
 
 // The day ends at closing time, or sooner if there's no more work.
 pub fn App.phase(self) -> Phase {
+  claim (result is :evening)
+    == (@day.clock >= 18 * 60
+      or (@day.offers.is_empty() and @day.ground.is_empty() and @day.load.items.is_empty()))
+
+  // **Fares.** The day never ends on a job that's still on time.
+  claim if result is :evening {
+    @day.offers.all(offer => offer.due < @day.clock)
+      and @day.ground.all(loose => loose.job.due < @day.clock)
+      and @day.load.items.all(item => item.job.due < @day.clock)
+  }
+
   if not @day.has_work() or @day.clock >= schedule.closing { return :evening }
   if @day.ground.is_empty() { :riding } else { :packing }
 }
