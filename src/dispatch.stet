@@ -62,7 +62,7 @@ spec fn admits(terrain: Terrain, width: Int, height: Int) -> Bool {
 pub fn next_job(edit rng: Rng, town: City, situation: Situation) -> Job? {
   claim if result is some(job) { can_be_done(town, situation.rider, situation.now, job) }
   claim if result is some(job) {
-    job.due <= 18 * 60 and every other in situation.open {
+    job.due < 18 * 60 and every other in situation.open {
       other.tag != job.tag
         and other.cargo != job.cargo
         and not [other.from, other.to].has(job.from)
@@ -82,7 +82,7 @@ pub fn next_job(edit rng: Rng, town: City, situation: Situation) -> Job? {
   for from in by_preference(edit rng, addresses, companion?.from) {
     approach = approaches.get(from) else continue
     if arrival(now, approach, shortest_trip) >= schedule.closing { continue }
-    draft = Job { tag, cargo, from, to: from, fare: 0, due: now }
+    draft = Job { tag, cargo, from, to: from, fare: 0, due: schedule.last_minute }
     var load = Pile.new()
     load.strap(draft, :top)
     prove load.width() == max(2, cargo.width) and load.height() == 2 + cargo.height
@@ -96,7 +96,7 @@ pub fn next_job(edit rng: Rng, town: City, situation: Situation) -> Job? {
     to = by_preference(edit rng, destinations, companion?.to).first() else continue
     due = arrival(now, approach, trips[to]) + rng.between(least_slack, most_slack)
     fare = cargo.base_fare + trips[to] / 3
-    return Job { ..draft, to, fare, due: min(due.round_up(10), schedule.closing) }
+    return Job { ..draft, to, fare, due: min(due.round_up(10), schedule.last_minute) }
   }
 
   none

@@ -19,8 +19,8 @@ test "the day opens with six different jobs, and one is a sofa" (seed: u32) {
   expect Set.of(jobs.map(each => each.from) + jobs.map(each => each.to)).size == 12
 }
 
-test "nothing is due after closing time" (seed: u32) {
-  expect board(seed, schedule.closing - 60).all(each => each.due <= schedule.closing)
+test "everything is due before closing time" (seed: u32) {
+  expect board(seed, schedule.closing - 60).all(each => each.due < schedule.closing)
   expect board(seed, schedule.closing - 20).is_empty()
 }
 

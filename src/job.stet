@@ -1,5 +1,6 @@
 // What people want moved, and where.
 import ./grid { Spot }
+import ./schedule
 
 // Widths and heights are in the units of the signs on alleys and arches.
 pub table Cargo | title: Str | width: Int | height: Int | weight: Int | is_fragile: Bool
@@ -29,8 +30,11 @@ pub type Tag = a | b | c | d | e | f
 
 pub fn Tag.letter(self) -> Text { @name.upper_ascii() }
 
-// `due` is in minutes since midnight, and `fare` in dollars.
-pub data Job { tag: Tag, cargo: Cargo, from: Spot, to: Spot, fare: Size, due: Int }
+// In minutes since midnight. A deadline includes its own minute, so it's within working hours.
+pub type Deadline = Int where it <= schedule.last_minute
+
+// `fare` is in dollars.
+pub data Job { tag: Tag, cargo: Cargo, from: Spot, to: Spot, fare: Size, due: Deadline }
 
 // A late delivery pays half, rounded down.
 pub fn Job.fare_at(self, time: Int) -> Size {

@@ -55,7 +55,7 @@ test "so can each job that's phoned in later, until there's no time for more" (s
   expect game.day.clock > schedule.closing - 120
 }
 
-// The last of these have no time to spare, since they're due at closing time.
+// The last of these have no time to spare, since they're due just before closing time.
 test "so can each job that replaces a lapsed one, whichever way the rider is facing" (seed: u32) {
   set_time_limit(120s)
   var game = App.new(seed)

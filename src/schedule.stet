@@ -3,6 +3,9 @@
 pub const opening = 8 * 60
 pub const closing = 18 * 60
 
+// The last time at which a delivery can begin.
+pub const last_minute = closing - 1
+
 pub const per_square = 2
 
 // Walking the bike around adds this to the move.
