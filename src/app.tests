@@ -1,5 +1,6 @@
 import ./job { Cargo }
 import ./sketch { day_with, job_for }
+import ./view
 
 fn game_with(lines: [Str], straps: [(Cargo, Side)]) -> App {
   App { seed: 1, day: day_with(lines, straps), rng: random.new(1) }
@@ -142,4 +143,19 @@ test "overdue cargo can't be handed back at its door, so leaving it there takes 
   game.day.post(Job { ..job_for(:a, :eggs), due: schedule.opening })
   game.play([:act, :act, :lift, :leave])
   expect game.question == :give_up and game.day.lost.is_empty()
+}
+
+// The results page after a delivery of each cargo, late or on time. None of them takes any riding.
+fn results_after(deliveries: [(Cargo, Bool)]) -> Text {
+  var game = game_with([".."], [])
+  for (cargo, is_late) in deliveries {
+    game.day.post(Job { ..job_for(:a, cargo, to: 0), due: schedule.opening - Int(is_late) })
+    game.play([:act, :act, :act])
+  }
+
+  view.draw(game).text()
+}
+
+test "a late receipt doesn't run into the one in the next column" {
+  expect results_after(List.filled(13, (Cargo.eggs, true))).contains("$5 late 08:00 eggs")
 }
