@@ -159,3 +159,15 @@ fn results_after(deliveries: [(Cargo, Bool)]) -> Text {
 test "a late receipt doesn't run into the one in the next column" {
   expect results_after(List.filled(13, (Cargo.eggs, true))).contains("$5 late 08:00 eggs")
 }
+
+// The page has room for three columns of twelve.
+type Receipts = List<(Cargo, Bool)> where 1 <= it.size <= 36
+
+test "the results have a receipt for each delivery, with every word whole" (deliveries: Receipts) {
+  page = results_after(deliveries)
+  shown = page.lines()[5..17].flat_map(line => line.words().list())
+  receipts = deliveries
+    .map(((cargo, is_late)) => "08:00 {cargo.title} {if is_late { "$5 late" } else { "$10" }}")
+    .join(" ")
+  expect shown.sorted() == receipts.words().list().sorted()
+}
