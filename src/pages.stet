@@ -56,6 +56,9 @@ pub fn draw_help(edit frame: Frame) {
 
 const receipts_per_column = 12
 
+// This includes a space after a late one. Three columns fill the screen, with no margin.
+const receipt_width = 27
+
 // The tests' robot, which heads for the nearest door, makes about $140 with one job at a time, and
 // $190 with three.
 table verdict(earnings: Int) -> Str {
@@ -69,14 +72,14 @@ table verdict(earnings: Int) -> Str {
 
 pub fn draw_results(edit frame: Frame, game: App) {
   today = game.day
-  frame.put(1, 2, "The day's fares came to ${today.earnings()}.", palette.strong)
-  frame.put(1, 3, verdict(today.earnings()), palette.good)
+  frame.put(0, 2, "The day's fares came to ${today.earnings()}.", palette.strong)
+  frame.put(0, 3, verdict(today.earnings()), palette.good)
   for index, delivery in today.deliveries {
     is_late = delivery.time > delivery.job.due
     paid = "${delivery.paid}".pad_start(3)
     line = "{schedule.time_text(delivery.time)} {delivery.job.cargo.title.pad_end(11)} {paid}{if is_late { " late" } else { "" }}"
     frame.put(
-      1 + 26 * (index / receipts_per_column),
+      receipt_width * (index / receipts_per_column),
       5 + index % receipts_per_column,
       line,
       if is_late { palette.caution } else { palette.plain },
@@ -85,15 +88,15 @@ pub fn draw_results(edit frame: Frame, game: App) {
 
   undelivered = today.load.items.size + today.ground.size
   frame.put(
-    1,
+    0,
     18,
     "Delivered {today.deliveries.size}   Still with you {undelivered}   Missed or lost {today.lost.size}   Spills {today.spills}",
     palette.plain,
   )
   if game.past_earnings.max() is some(best) {
-    frame.put(1, 19, "Your best day before this one paid ${best}.", palette.plain)
+    frame.put(0, 19, "Your best day before this one paid ${best}.", palette.plain)
   }
 
-  frame.put(1, 21, "Tomorrow there'll be new jobs, and you'll remember the streets.", palette.faint)
-  frame.put(1, frame.rows - 1, wording.keys(game), palette.faint)
+  frame.put(0, 21, "Tomorrow there'll be new jobs, and you'll remember the streets.", palette.faint)
+  frame.put(0, frame.rows - 1, wording.keys(game), palette.faint)
 }
