@@ -121,8 +121,22 @@ pub fn App.handle(edit self, command: Command) {
       == (old @day).load.items.any(item => item.job.to == old @day.spot)
   }
 
-  // Without a yes, no cargo is lost. An offer can only lapse.
-  claim if command is not :yes { day.only_lapses(old @day, @day) }
+  // No cargo is lost without a yes to a question about it, and then only what that question named.
+  // Otherwise an offer can only lapse.
+  claim match old @question {
+    some(:give_up) if command is :yes => every job in @day.lost {
+      (old @day).lost.has(job) or job == (old @day).ground[0].job
+    }
+    some(:tip(_)) if command is :yes => day.only_breaks(old @day, @day)
+    else => day.only_lapses(old @day, @day)
+  }
+
+  claim if @question is some(:give_up) { command is :leave | :no }
+
+  // A day that's under way isn't thrown away without a yes to that question.
+  claim if @has_quit and not old @has_quit and (old self).phase() is not :evening {
+    command is :yes and old @question is some(:quit)
+  }
 
   question = @question.take()
   @notice = none

@@ -47,12 +47,22 @@ pub type Day {
   claim every pub method except [deliver] { @deliveries == old @deliveries }
   claim every delivery in @deliveries { delivery.paid == fare_owed(delivery.job, delivery.time) }
   claim every pub method except [leave_loose, tip_over] { only_lapses(old self, self) }
+  claim every pub method except [post, leave_loose] { @offers.all(each => (old @offers).has(each)) }
   claim every pub method except [tip_over] { @spills == old @spills }
 
 // Whether each job that's newly lost was an offer that nobody picked up by its deadline.
 pub spec fn only_lapses(before: Day, after: Day) -> Bool {
   every job in after.lost {
     before.lost.has(job) or (before.offers.has(job) and job.due < after.clock)
+  }
+}
+
+// The same, except that fragile cargo may have been lost too.
+pub spec fn only_breaks(before: Day, after: Day) -> Bool {
+  every job in after.lost {
+    before.lost.has(job)
+      or (before.offers.has(job) and job.due < after.clock)
+      or job.cargo.is_fragile
   }
 }
 
@@ -160,6 +170,7 @@ fn Day.pass_time(edit self, minutes: Int) {
   claim identical(self, Day { ..old self, clock: @clock, offers: @offers, lost: @lost })
   claim @clock == old @clock + minutes
   claim only_lapses(old self, self) and every offer in @offers { @clock <= offer.due }
+  claim @offers.all(each => (old @offers).has(each))
   claim every job: Job { times_held(self, job) == times_held(old self, job) }
 
   now = @clock + minutes
@@ -291,6 +302,7 @@ pub fn Day.tip_over(edit self, direction: Direction) -> List<Job> {
 
   claim @spills == old @spills + 1 and @load.items.is_empty() and @heading == direction
   claim @clock == old @clock + 20 + 10 * (old @load).items.size
+  claim only_breaks(old self, self)
 
   // All that's fragile breaks, and all the rest is there to be strapped back on.
   claim every job: Job {
@@ -312,6 +324,8 @@ pub fn Day.tip_over(edit self, direction: Direction) -> List<Job> {
         == pile.copies((old @load).items, job)
     }
 
+    invariant every job: Job { times_held(self, job) == times_held(old self, job) }
+    invariant only_breaks(old self, self) and @offers.all(each => (old @offers).has(each))
     invariant broken.all(each => each.cargo.is_fragile)
     invariant @ground.all(each => not each.job.cargo.is_fragile)
 
@@ -340,7 +354,7 @@ fn Day.set_down(edit self, lifted: [Item]) {
   })
 
   claim @clock == old @clock + 10 * lifted.size and @ground.size == old @ground.size + lifted.size
-  claim only_lapses(old self, self)
+  claim only_lapses(old self, self) and @offers.all(each => (old @offers).has(each))
   claim @ground[lifted.size..] == old @ground
   claim every at in 0..lifted.size { @ground[lifted.size - 1 - at].job == lifted[at].job }
   claim every job: Job {
