@@ -74,6 +74,11 @@ spec fn can_steer(game: App) -> Bool {
   game.phase() is :riding and not game.shows_help and game.question is none | some(:tip(_))
 }
 
+// Whether the game is in that phase, with no page or question to take the next key.
+spec fn is_free_in(game: App, phase: Phase) -> Bool {
+  game.phase() == phase and not game.shows_help and game.question is none
+}
+
 pub fn App.handle(edit self, command: Command) {
   // **No surprise spills.** The bike tips only at a yes to a warning, and a warning only lasts
   // until the next command.
@@ -116,9 +121,24 @@ pub fn App.handle(edit self, command: Command) {
   }
 
   // Cargo that's been brought to its address is always taken, however late.
-  claim if command is :act and can_steer(old self) and old @question is none {
+  claim if command is :act and is_free_in(old self, :riding) {
     (@day.deliveries.size == old @day.deliveries.size + 1)
       == (old @day).load.items.any(item => item.job.to == old @day.spot)
+  }
+
+  // A waiting job can always be picked up, and strapped to the chosen side if it fits there.
+  claim if command is :act
+      and is_free_in(old self, :riding)
+      and @day.deliveries == old @day.deliveries {
+    (@day.ground.size == 1) == (old @day).offers.any(offer => offer.from == old @day.spot)
+  }
+
+  claim if command is :act and is_free_in(old self, :packing) {
+    if handling.fits((old self).shown_load(), @day.city.at(@day.spot)) {
+      @day.load == (old self).shown_load()
+    } else {
+      identical(@day, old @day)
+    }
   }
 
   // No cargo is lost without a yes to a question about it, and then only what that question named.

@@ -40,6 +40,9 @@ pub type Day {
   claim every pub method { pile.leaves_supports((old @load).items, @load.items) }
   claim every pub method except [strap, deliver, lift_newest, tip_over] { @load == old @load }
 
+  // Only riding, lifting and spilling take time.
+  claim every pub method except [ride, deliver, lift_newest, tip_over] { @clock == old @clock }
+
   // **Fares.** Every job that was posted is in exactly one place, and only delivering one pays.
   claim every pub method except [post] {
     every job: Job { times_held(self, job) == times_held(old self, job) }
@@ -186,6 +189,12 @@ pub fn Day.offer_here(self) -> Size? { @offers.find_where(offer => offer.from ==
 pub fn Day.wanted_here(self) -> Size? { @load.items.find_where(item => item.job.to == @spot) }
 
 pub fn Day.pick_up(edit self) {
+  // Cargo is picked up only at its own door.
+  claim @ground.last() is some(loose)
+    and @ground == old @ground + [loose]
+    and loose.job.from == @spot
+    and (old @offers).has(loose.job)
+
   index = @offer_here() else panic("there's a job waiting here")
   @ground.push(Loose { job: @offers.remove(index), side: :top })
 }
