@@ -141,6 +141,11 @@ pub fn App.handle(edit self, command: Command) {
     }
   }
 
+  // **Digging.** Repacking lifts one item at a time, and charges for just that one.
+  claim if command is :lift and @day != old @day {
+    @day.load.items.size == (old @day).load.items.size - 1 and @day.clock == old @day.clock + 10
+  }
+
   // No cargo is lost without a yes to a question about it, and then only what that question named.
   // Otherwise an offer can only lapse.
   claim match old @question {
