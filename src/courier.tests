@@ -35,6 +35,7 @@ pub fn routes_with(game: App, load: Pile) -> Map<Spot, List<Direction>> {
 pub fn ride_to(edit game: App, goal: Spot) {
   moves = routes_with(game, game.day.load).get(goal) else panic("there's a way there")
   for direction in moves { game.handle(:arrow(direction)) }
+  expect game.day.spot == goal or game.phase() is :evening
 }
 
 pub fn strap(edit game: App, side: Side) {
