@@ -1,8 +1,8 @@
 # Notes
 
 ## Open questions
-- SPEC.md says that the day's fares depend on combining jobs, and the help page says so too, but the balance may not bear that out. By the owner's measure in cities 0 to 7, a rider who takes one near, well-paid job at a time averages $194, and the tests' robot $196 with three aboard. The balance has been left as it is. Should combining pay more?
-- Rule 6 holds at the moment that a job is phoned in, for an empty bike. An offer that has waited, or was handed back, stays on the board until it's due, even once it can't be done on time. Should it be withdrawn sooner?
+- Should an offer be withdrawn once it's hopeless? It can be done on time when it's phoned in, but stays on the board until it's due, and holds one of the six places. For a rider who takes the nearest job each time, about a quarter of the offers on the board can no longer be on time, and about one in six can't pay at all. Withdrawing them would keep the board honest, but offers would vanish as the rider rode away from them, which also gives away distances on an unmapped map.
+- At the results, q, n and Esc quit at once, and the map is lost. The day can end on a delivery or a lift, so an Esc that was meant for packing can do that. Should quitting ask there too?
 - SPEC.md gives unloading "a fixed cost per item", but not in what. Here it's time: 10 minutes for each item that has to be lifted off first. The item being delivered is handed over for free.
 - It says that a move that would tip the bike is flagged, but not whether it may still be made. Here it may, once the rider has said yes to the warning.
 - It doesn't say which way a lopsided load can turn. Here it's toward its heavy side, as a rider leans into a bend.
@@ -13,7 +13,7 @@
 3. **No surprise spills.** My bike never tips unless I was warned about that very move and said yes.
 4. **Corners.** A lopsided load can turn tightly one way, and only one.
 5. **Fares.** I'm paid once for a job, at its address, and cargo never vanishes or doubles while I shift it about.
-6. **Fair work.** Every job that I'm offered could be done on time by itself, and no load can trap me for good.
+6. **Fair work.** Every job could be done on time by itself when it's phoned in, and no load can trap me for good.
 
 ## Other rules
 - An item at a side hangs level with whatever sticks out furthest there, and rests on that alone. One on top is lowered over the middle of the bike, and rests on all that it touches.
@@ -23,11 +23,14 @@
 - Every corner is tight except on an avenue or in a market. What counts is the square that the bike turns in.
 - Turning back takes 4 more minutes, and is safe for a lopsided load. Strapping on, handing over and a refused move take no time.
 - Only y agrees to a question. Any other key that the game uses turns it down, and at a warning about a move, an arrow also steers.
+- While packing, n does the same as Esc. Alt with any key does nothing, and a key within 50 ms of Esc counts as that.
+- At a door, the screen always says what Space would do, and how long the digging would take.
 - Items that were lifted off have to be strapped back on, or left, before the bike moves. They can go on any side, in any order.
 - A spill takes 20 minutes, and 10 for each item. The bike stays in its square, facing the way that it tried to go. The eggs, cake, mirror and television break, and those jobs are lost.
 - An item that's left at its own door, up to and including the minute that it's due, goes back on offer. Otherwise leaving it loses the job, after a question, and there's no fine.
 - There are up to six jobs at once, never two with the same cargo or address. Each morning has a sofa. Addresses show on the map before their streets do.
 - A job that isn't picked up by its deadline is withdrawn. Lateness is judged after the digging, and half a fare is rounded down.
-- The day ends at 18:00, or sooner if no job is open and no new one could be finished. A delivery that was begun before then is paid, and cargo that's still aboard isn't.
+- The day ends at 18:00, or sooner if no job is open and the next cargo to be phoned in couldn't be delivered by then. A delivery that was begun before then is paid, and cargo that's still aboard isn't.
+- A deadline includes its own minute, and the latest is 17:59.
 - The next day has the same city and keeps the map. Nothing is saved between runs, and each day's fares are printed on the way out.
 - The game is paused while the window is smaller than 80 by 24.

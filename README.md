@@ -22,12 +22,13 @@ It needs a UTF-8 terminal of at least 80 by 24, and opens on a page that explain
 - Jobs often run the same way, and you can carry several at once.
 
 ## What's proved
-- **Fit.** The whole load, with each item at its cargo's size, always fits the square that the bike is in. A move is blocked only if the load doesn't fit the next square, and strapping is refused only if it wouldn't fit this one.
-- **Digging.** Items never overlap or float, and one that lies directly on another counts as resting on it. Nothing leaves the pile while something rests on it. A delivery lifts only what's in its way, and leaves the rest where it was. Each item lifted costs 10 minutes, whether to deliver, to repack or after a spill.
+- **Fit.** The whole load, with each item at its cargo's size, always fits the square that the bike is in. A move is blocked only if the load doesn't fit the next square, and strapping is refused only if it wouldn't fit this one. While riding, a waiting job can be picked up at its own door whatever the load, and nowhere else.
+- **Digging.** Items never overlap or float, and one that lies directly on another counts as resting on it. Nothing leaves the pile while something rests on it. A delivery lifts only what's in its way, and leaves the rest where it was. Each item lifted costs 10 minutes, whether to deliver, to repack or after a spill. Only riding, lifting and spilling take time.
 - **No surprise spills.** The bike tips only when the last command raised a warning about that move, and this one is a yes. No key but y is read as a yes, and neither the help nor the results can be up during a warning.
 - **Corners.** Lean is the sum of each item's weight times its distance from the middle, and an item strapped to a side adds lean toward that side. A move that fits would tip the bike just when the lean is over 24, or when it's over 6 and the bike turns away from its heavy side in a square that isn't an avenue or a market. While riding, an arrow raises a warning about such a move, and makes any other that fits.
-- **Fares.** No job is lost track of or doubled during a day. Only a delivery pays: for an item that was on the bike, at its address, in full if it's on time and half if it's late. Cargo that's brought there before closing is taken however late it is. The day's total is the sum of those payments, and is what goes on record when the next day starts.
-- **Losing cargo.** Without a yes, a job is lost only if nobody picked it up by its deadline. A spill breaks just the eggs, cake, mirror and television. Cargo that's left goes back on offer just when it's at its own door, up to and including the minute that it's due.
+- **Fares.** No job is lost track of or doubled during a day. Only a delivery pays: for an item that was on the bike, at its address, in full if it's on time and half if it's late. Cargo that's brought there before closing is taken however late it is. The day ends just when it's 18:00 or no job is open, and never on a job that's still on time. The day's total is the sum of those payments, and is what goes on record when the next day starts.
+- **Losing cargo.** A job is lost only if nobody picked it up by its deadline, or at a yes to a question about it. A yes to leaving an item loses only that one, and a spill breaks just the eggs, cake, mirror and television. Cargo that's left goes back on offer just when it's at its own door, up to and including the minute that it's due.
+- **Quitting.** While a day is under way, the quit command only asks, and it takes a yes to go. Ctrl-C, and q in a window that's too small, go around that.
 - **Fair work.** When a job is phoned in, there's a way for an empty bike from the rider to the cargo, and a way on that fits the cargo on top. Riding them, with one turn back before each, ends by the deadline and before 18:00.
 
 The proofs stop at the game's state, and say nothing of what's drawn. They cover calls that return, and don't rule out a panic. They take the cargo's sizes and weights, and what it means to hang from something, as given.
@@ -35,10 +36,10 @@ The proofs stop at the game's state, and say nothing of what's drawn. They cover
 ## What's only tested
 - That the screen shows the warnings, signs, costs and score, and that each day's total is printed on the way out. In generated cities, the flags and the quoted costs are compared with what then happens.
 - That the other keys give the right commands, and that y doesn't count with a modifier, in a paste or in a window that's too small.
-- When the day ends, and which square lies in each direction. The proofs rely on both.
+- Which square lies in each direction, and which side the arrows choose for an item. The proofs rely on both.
 - Which item a new one hangs from at a side, and so how high it sits.
 - That there are jobs on offer at all, that no two open ones share a letter or an address, and that really riding a new job, with all its turns, delivers it on time.
 - That an empty bike can reach every road, and that a rider can always get home by leaving cargo behind, unless the day ends first. These are tried in generated cities.
-- That one robot courier, over cities 0 to 7, earns at least a fifth more with up to three jobs aboard than with one. It heads for the nearest door and ignores fares and deadlines, so this doesn't show that combining jobs beats choosing single jobs well.
+- That combining jobs pays. Over cities 0 to 7, a robot that weighs fares against time earns at least a quarter more with up to three jobs aboard than with one, and a robot that heads for the nearest door a fifth more. Both know the whole map.
 
 That an action suits the moment, such as riding only when nothing is on the ground, is checked at run time.
