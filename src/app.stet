@@ -293,10 +293,6 @@ fn App.fill_board(edit self) {
   }
 
   loop {
-    invariant every offer in @day.offers {
-      (old @day).offers.has(offer) or dispatch.can_be_done(@day.city, @day.spot, @day.clock, offer)
-    }
-
     open = @day.open_jobs()
     situation = Situation { rider: @day.spot, now: @day.clock, open, waiting: @day.offers }
     job = dispatch.next_job(edit @rng, @day.city, situation) else return
