@@ -1,11 +1,7 @@
 # Notes
 
 ## Open questions
-- Should an offer be withdrawn once it's hopeless? It can be done on time when it's phoned in, but stays on the board until it's due, and holds one of the six places. For a rider who takes the nearest job each time, about a quarter of the offers on the board can no longer be on time, and about one in six can't pay at all. Withdrawing them would keep the board honest, but offers would vanish as the rider rode away from them, which also gives away distances on an unmapped map.
 - At the results, q, n and Esc quit at once, and the map is lost. The day can end on a delivery or a lift, so an Esc that was meant for packing can do that. Should quitting ask there too?
-- SPEC.md gives unloading "a fixed cost per item", but not in what. Here it's time: 10 minutes for each item that has to be lifted off first. The item being delivered is handed over for free.
-- It says that a move that would tip the bike is flagged, but not whether it may still be made. Here it may, once the rider has said yes to the warning.
-- It doesn't say which way a lopsided load can turn. Here it's toward its heavy side, as a rider leans into a bend.
 
 ## Rules that must always hold
 1. **Fit.** I'm never in a passage that my whole load doesn't fit, and never kept out of one for a load that does.
@@ -14,23 +10,29 @@
 4. **Corners.** A lopsided load can turn tightly one way, and only one.
 5. **Fares.** I'm paid once for a job, at its address, and cargo never vanishes or doubles while I shift it about.
 6. **Fair work.** Every job could be done on time by itself when it's phoned in, and no load can trap me for good.
+7. **True warnings.** What the screen says that a spill would break, or a side would bury, is just what it then does.
 
 ## Other rules
 - An item at a side hangs level with whatever sticks out furthest there, and rests on that alone. One on top is lowered over the middle of the bike, and rests on all that it touches.
 - A width that comes to half a unit is rounded up. The empty bike is 2 by 2.
 - No load can be over 9 wide or 9 high, and nothing can be strapped on that wouldn't fit the square that the bike is in. A load that would topple can be strapped on, so that the next item can balance it.
 - Lean is the sum of each item's weight, in tens of kilograms, times its distance from the middle, in half units. Height doesn't affect it.
+- A lopsided load turns toward its heavy side.
 - Every corner is tight except on an avenue or in a market. What counts is the square that the bike turns in.
 - Turning back takes 4 more minutes, and is safe for a lopsided load. Strapping on, handing over and a refused move take no time.
+- A move that's flagged as tipping the bike may still be made, after a yes.
 - Only y agrees to a question. Any other key that the game uses turns it down, and at a warning about a move, an arrow also steers.
 - While packing, n does the same as Esc. Alt with any key does nothing, and a key within 50 ms of Esc counts as that.
+- Digging costs time: 10 minutes for each item in the way. The item being delivered is handed over for free.
 - At a door, the screen always says what Space would do, and how long the digging would take.
 - Items that were lifted off have to be strapped back on, or left, before the bike moves. They can go on any side, in any order.
 - A spill takes 20 minutes, and 10 for each item. The bike stays in its square, facing the way that it tried to go. The eggs, cake, mirror and television break, and those jobs are lost.
 - An item that's left at its own door, up to and including the minute that it's due, goes back on offer. Otherwise leaving it loses the job, after a question, and there's no fine.
 - There are up to six jobs at once, never two with the same cargo or address. Each morning has a sofa. Addresses show on the map before their streets do.
-- A job that isn't picked up by its deadline is withdrawn. Lateness is judged after the digging, and half a fare is rounded down.
+- A job that isn't picked up by its deadline is withdrawn. A hopeless one stays on the board until then, since withdrawing it sooner would give away streets that the rider hasn't seen.
+- Lateness is judged after the digging, and half a fare is rounded down.
 - The day ends at 18:00, or sooner if no job is open and the next cargo to be phoned in couldn't be delivered by then. A delivery that was begun before then is paid, and cargo that's still aboard isn't.
 - A deadline includes its own minute, and the latest is 17:59.
+- "Still with you" at the results counts cargo on the ground as well as on the bike.
 - The next day has the same city and keeps the map. Nothing is saved between runs, and each day's fares are printed on the way out.
 - The game is paused while the window is smaller than 80 by 24.
