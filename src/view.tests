@@ -164,3 +164,16 @@ test "the results list each delivery, and the best day so far" {
   _ = screen_after(edit game, "q")
   expect game.has_quit
 }
+
+// In city 7 the day ends at 18:04, as the sofa is lifted off.
+const day_ending_on_a_lift = "{fetch_sofa} {"da".repeat(48)}dr"
+
+test "an Esc or an n that was meant for packing does nothing at the results" {
+  var game = App.new(7)
+  results = screen_after(edit game, day_ending_on_a_lift)
+  expect results.contains("Day 1  18:04") and results.contains("Still with you 1 ")
+  for key in ["\x1b", "n"] {
+    expect screen_after(edit game, key) == results
+    expect not game.has_quit and game.question is none
+  }
+}
