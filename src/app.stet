@@ -158,9 +158,33 @@ pub fn App.handle(edit self, command: Command) {
 
   claim if @question is some(:give_up) { command is :leave | :no }
 
-  // A day that's under way isn't thrown away without a yes to that question.
-  claim if @has_quit and not old @has_quit and (old self).phase() is not :evening {
-    command is :yes and old @question is some(:quit)
+  // **Quitting.** At any time of day, it takes a yes to the question, and that's enough.
+  claim @has_quit == (old @has_quit or (command is :yes and old @question is some(:quit)))
+
+  // Only the quit command asks, the help never covers the question, and any command answers it.
+  claim (@question is some(:quit)) == (command is :quit and old @question is none)
+  claim if @question is some(:quit) { not @shows_help }
+
+  // Neither asking nor answering touches the map, the fares or the day.
+  claim if command is :quit or old @question is some(:quit) {
+    identical(self, App {
+      ..old self,
+      question: @question,
+      notice: none,
+      shows_help: @shows_help,
+      has_quit: @has_quit,
+    })
+  }
+
+  claim if old @question is some(:quit) { @question is none and @shows_help == old @shows_help }
+
+  // At the results, a yes starts the next day, and commands for riding or packing do nothing.
+  claim if is_free_in(old self, :evening) {
+    match command {
+      :yes => @past_earnings.size == old @past_earnings.size + 1
+      :help | :quit => true
+      else => identical(self, App { ..old self, notice: none })
+    }
   }
 
   question = @question.take()

@@ -78,23 +78,23 @@ fn all_events() -> List<tui.Event> {
 }
 
 // The events that have a result, when each is the next after these keys in city 7.
-fn events_that(keys: Str, has_result: fn(App) -> Bool) -> List<tui.Event> {
+fn events_that(keys: Str, has_result: fn(App, ui.Session) -> Bool) -> List<tui.Event> {
   var start = App.new(7)
   _ = screen_after(edit start, keys)
   all_events().filter(event => {
     var game = copy start, session = ui.Session.new((80, 24))
     session.send_event(event)
     _ = session.render((edit provider) => with ui.View = edit provider { show(edit game) })
-    has_result(game)
+    has_result(game, session)
   })
 }
 
 test "only a plain y agrees to a spill, to losing a job or to quitting" {
   set_time_limit(120s)
   only_y: List<tui.Event> = [:key(:char('y'), :plain)]
-  expect events_that("{fetch_sofa}a a", game => game.day.spills > 0) == only_y
-  expect events_that("{fetch_sofa} drx", game => not game.day.lost.is_empty()) == only_y
-  expect events_that("q", game => game.has_quit) == only_y
+  expect events_that("{fetch_sofa}a a", (game, _) => game.day.spills > 0) == only_y
+  expect events_that("{fetch_sofa} drx", (game, _) => not game.day.lost.is_empty()) == only_y
+  expect events_that("q", (game, _) => game.has_quit) == only_y
 }
 
 test "Space and Enter pick up and strap on, and at a warning they turn it down, as n and Esc do" {
@@ -176,4 +176,20 @@ test "an Esc or an n that was meant for packing does nothing at the results" {
     expect screen_after(edit game, key) == results
     expect not game.has_quit and game.question is none
   }
+}
+
+// In city 7 this reaches the results at 18:02, with $0 and 16% mapped.
+const idle_day = "{"ad".repeat(50)}a"
+
+// This asks the session and not the game, so that it would see the view quit by itself.
+fn events_that_quit(keys: Str) -> List<tui.Event> {
+  events_that(keys, (_, session) => session.has_quit())
+}
+
+const ctrl_c = tui.Event.key(:char('c'), :ctrl)
+
+test "in any scene, no key but Ctrl-C quits without asking" {
+  set_time_limit(120s)
+  scene = each("", "?", fetch_sofa, "{fetch_sofa}a a", "{fetch_sofa} drx", idle_day, "{idle_day}?")
+  expect events_that_quit(scene) == [ctrl_c]
 }
