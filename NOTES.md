@@ -1,7 +1,7 @@
 # Notes
 
 ## Open questions
-- At the results, q, n and Esc quit at once, and the map is lost. The day can end on a delivery or a lift, so an Esc that was meant for packing can do that. Should quitting ask there too?
+None.
 
 ## Rules that must always hold
 1. **Fit.** I'm never in a passage that my whole load doesn't fit, and never kept out of one for a load that does.
@@ -11,6 +11,7 @@
 5. **Fares.** I'm paid once for a job, at its address, and cargo never vanishes or doubles while I shift it about.
 6. **Fair work.** Every job could be done on time by itself when it's phoned in, and no load can trap me for good.
 7. **True warnings.** What the screen says that a spill would break, or a side would bury, is just what it then does.
+8. **Quitting.** At any time of day, the game quits only when I've said yes to a question about quitting. Ctrl-C, a signal, and q in a window that's too small are the only exceptions. Turning that question down changes nothing: my map, my fares and the day are as they were.
 
 ## Other rules
 - An item at a side hangs level with whatever sticks out furthest there, and rests on that alone. One on top is lowered over the middle of the bike, and rests on all that it touches.
@@ -33,6 +34,7 @@
 - Lateness is judged after the digging, and half a fare is rounded down.
 - The day ends at 18:00, or sooner if no job is open and the next cargo to be phoned in couldn't be delivered by then. A delivery that was begun before then is paid, and cargo that's still aboard isn't.
 - A deadline includes its own minute, and the latest is 17:59.
+- At the results, Esc and n do nothing, and y starts the next day unless a question is up. q asks below the results, and closes the help first if that's open. A yes then quits without starting another day.
 - "Still with you" at the results counts cargo on the ground as well as on the bike.
 - The next day has the same city and keeps the map. Nothing is saved between runs, and each day's fares are printed on the way out.
 - The game is paused while the window is smaller than 80 by 24.

@@ -202,10 +202,10 @@ pub fn App.handle(edit self, command: Command) {
   }
 
   match @phase() {
-    :evening => @handle_evening(command)
     _ if command is :quit => @question = :quit
     :riding => @handle_riding(command)
     :packing => @handle_packing(command)
+    :evening => @handle_evening(command)
   }
 }
 
@@ -213,7 +213,10 @@ fn App.agree_to(edit self, question: Question) {
   match question {
     :tip(direction) => @notice = :spilled(@day.tip_over(direction))
     :give_up => @leave_loose()
-    :quit => @has_quit = true
+    :quit => {
+      @has_quit = true
+      return
+    }
   }
 
   @fill_board()
@@ -246,7 +249,6 @@ fn App.handle_packing(edit self, command: Command) {
 
 // Space doesn't start the next day, so that a hurried last delivery can't skip the results.
 fn App.handle_evening(edit self, command: Command) {
-  if command is :quit | :no { @has_quit = true }
   if command is :yes {
     @past_earnings.push(@day.earnings())
     @day = Day.new(@day.city, @day.chart, streets.depot)

@@ -97,3 +97,35 @@ test "Esc by itself still asks whether to leave the cargo" {
   Stdin.after(2s, "nqy")
   expect main() == 0 and Stdout.out.contains("lose the fare?")
 }
+
+// In city 7 this closes the help, and reaches the results with $0.
+const idle_day = " {"ad".repeat(50)}a"
+
+// All the output from the first day's fares on.
+fn printed_fares() -> Text {
+  start = Stdout.out.find_bytes("City 7, day") else panic("the fares are printed")
+  Stdout.out[start..].utf8_lossy()
+}
+
+test "q and y at the results quit without starting another day, even if the y repeats" {
+  run_as_written()
+  Env.arguments = ["--city", "7"]
+  Stdin.after(1s, "{idle_day}q")
+  Stdin.after(2s, each("y", "yyy"))
+  expect main() == 0 and Stdout.out.contains("Quit the game? Nothing is saved.")
+  expect printed_fares() == "City 7, day 1: $0\n"
+}
+
+test "a rider who turns down quitting at the results can ride another day" {
+  run_as_written()
+  Env.arguments = ["--city", "7"]
+  Stdin.after(1s, "{idle_day}?qnyqy")
+  expect main() == 0 and printed_fares() == "City 7, day 1: $0\nCity 7, day 2: $0\n"
+}
+
+test "Ctrl-C at the results quits at once, with or without the question up" {
+  run_as_written()
+  Env.arguments = ["--city", "7"]
+  Stdin.after(1s, "{idle_day}{each("", "q")}\x03")
+  expect main() == 130 and printed_fares() == "City 7, day 1: $0\n"
+}

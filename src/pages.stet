@@ -98,5 +98,10 @@ pub fn draw_results(edit frame: Frame, game: App) {
   }
 
   frame.put(0, 21, "Tomorrow there'll be new jobs, and you'll remember the streets.", palette.faint)
+  if game.question is not none {
+    (question, style) = wording.message(game)
+    frame.put(0, frame.rows - 2, question, style)
+  }
+
   frame.put(0, frame.rows - 1, wording.keys(game), palette.faint)
 }

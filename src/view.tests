@@ -161,7 +161,7 @@ test "the results list each delivery, and the best day so far" {
   game.handle(:yes)
   courier.work_all_day(edit game, 1)
   expect screen_after(edit game, "").contains("before this one paid ${first_day.earnings()}.")
-  _ = screen_after(edit game, "q")
+  _ = screen_after(edit game, "qy")
   expect game.has_quit
 }
 
@@ -192,4 +192,37 @@ test "in any scene, no key but Ctrl-C quits without asking" {
   set_time_limit(120s)
   scene = each("", "?", fetch_sofa, "{fetch_sofa}a a", "{fetch_sofa} drx", idle_day, "{idle_day}?")
   expect events_that_quit(scene) == [ctrl_c]
+}
+
+test "at the results or their help, q asks below the results, and only a plain y agrees" {
+  set_time_limit(120s)
+  var game = App.new(7)
+  results = screen_after(edit game, idle_day)
+  expect results.contains("Day 1  18:02") and results.contains("The day's fares came to $0.")
+  keys = each("q", "?q")
+  expect screen_after(edit game, keys).lines()
+    == results.lines()[..22] + ["Quit the game? Nothing is saved.", "y yes   n no"]
+  expect events_that_quit("{idle_day}{keys}") == [ctrl_c, :key(:char('y'), :plain)]
+}
+
+test "any other key that the game uses turns that question down, and does nothing else" {
+  var game = App.new(7)
+  results = screen_after(edit game, idle_day)
+  expect results.lines()[23] == "y ride again tomorrow   q quit"
+  evening = game.day
+  arrows: List<Text> = ["\x1b[A", "\x1b[B", "\x1b[C", "\x1b[D"]
+  for key in "nq \x1b\r\trx?wasdhjkl".char_list().map(key => "{key}") + arrows {
+    expect screen_after(edit game, "q{key}") == results and game.day == evening
+  }
+
+  morning = screen_after(edit game, "y")
+  expect morning.contains("Day 2  08:00") and morning.contains("16% mapped")
+}
+
+test "q quits at once in a window that's too small, by day or at the results" {
+  var game = App.new(7), session = ui.Session.new((80, 23))
+  _ = screen_after(edit game, each("", idle_day))
+  session.send_keys("q")
+  _ = session.render((edit provider) => with ui.View = edit provider { show(edit game) })
+  expect session.has_quit()
 }
