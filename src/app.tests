@@ -1,5 +1,6 @@
 import ./job { Cargo }
 import ./sketch { day_with, job_for }
+import ./truth
 import ./view
 
 fn game_with(lines: [Str], straps: [(Cargo, Side)]) -> App {
@@ -170,4 +171,24 @@ test "the results have a receipt for each delivery, with every word whole" (deli
     .map(((cargo, is_late)) => "08:00 {cargo.title} {if is_late { "$5 late" } else { "$10" }}")
     .join(" ")
   expect shown.sorted() == receipts.words().list().sorted()
+}
+
+// This has all that's fragile, and one thing that isn't.
+const mixed_load: List<(Cargo, Side)> = [
+  (:eggs, :top),
+  (:rice, :top),
+  (:cake, :top),
+  (:mirror, :left),
+  (:telly, :top),
+]
+
+test "the warning and the crash name all that breaks, for every mix of fragile cargo" {
+  var straps = List<(Cargo, Side)>()
+  for strap in mixed_load {
+    if each(true, false) { straps.push(strap) }
+  }
+
+  // The hens make any of those lopsided, and shift the others' letters.
+  straps.insert(each(0..=straps.size), (:hens, :left))
+  truth.check_spill(game_with([".."], straps), :east)
 }

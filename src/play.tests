@@ -7,6 +7,7 @@ import ./job { Job }
 import ./pile { Side }
 import ./schedule
 import ./streets
+import ./truth
 import ./wording
 import ./view
 
@@ -165,6 +166,7 @@ fn check_moves(game: App) {
     expect (advice.contains("straight on") or advice.contains("turn")) == has_moved
     if has_tipped {
       expect warning.contains("costs {tried.day.clock - game.day.clock} min")
+      truth.check_spill(game, direction)
     }
   }
 }

@@ -226,3 +226,12 @@ test "q quits at once in a window that's too small, by day or at the results" {
   _ = session.render((edit provider) => with ui.View = edit provider { show(edit game) })
   expect session.has_quit()
 }
+
+test "a spill of the eggs and the mirror names both, before and after" {
+  var game = App.new(7)
+  expect screen_after(edit game, "aaaassaa a ssaawwaa a w").lines()[22]
+    == "Riding ↑ will tip the bike! That costs 40 min, and breaks CD. Do it anyway?"
+  crash = screen_after(edit game, "y")
+  expect crash.contains("Day 1  09:12")
+  expect crash.lines()[22] == "Crash! That's the end of the mirror, eggs."
+}
