@@ -1,4 +1,5 @@
-import ./job { Cargo }
+import ./courier
+import ./job { Cargo, Tag }
 import ./sketch { day_with, job_for }
 import ./truth
 import ./view
@@ -191,4 +192,38 @@ test "the warning and the crash name all that breaks, for every mix of fragile c
   // The hens make any of those lopsided, and shift the others' letters.
   straps.insert(each(0..=straps.size), (:hens, :left))
   truth.check_spill(game_with([".."], straps), :east)
+}
+
+// Picks each of these up in turn, and checks the screen before it's strapped on. One that doesn't
+// fit is left.
+fn check_packing(straps: [(Cargo, Side)]) -> App {
+  var game = game_with([".."], [])
+  for index, (cargo, side) in straps {
+    game.day.post(job_for(Tag.all[index], cargo))
+    game.day.pick_up()
+    truth.check_sides(game)
+    truth.check_board(game)
+    courier.strap(edit game, side)
+    if game.phase() is :packing { game.handle(:leave) }
+  }
+
+  game
+}
+
+test "each side names just the jobs that it would bury, and the board what each is under" (
+  straps: [(Cargo, Side); 6],
+) {
+  _ = check_packing(straps)
+}
+
+test "so they do when one item buries all five others" {
+  game = check_packing([
+    (:eggs, :top),
+    (:rice, :top),
+    (:carpet, :top),
+    (:gas, :left),
+    (:palm, :left),
+    (:ladder, :left),
+  ])
+  expect view.draw(game).text().contains("under BCDEF")
 }

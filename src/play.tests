@@ -177,7 +177,8 @@ fn text_at(lines: [List<Char>], column: Int, row: Int, width: Int) -> Text {
   text
 }
 
-// Compares the digging that the screen quotes with what a delivery then costs.
+// Compares the digging that the screen quotes with what a delivery then costs, and what it says of
+// each side for the reload.
 fn check_digging(game: App) {
   var tried = copy game
   tried.handle(:act)
@@ -185,6 +186,7 @@ fn check_digging(game: App) {
   quote = if minutes == 0 { "Space delivers" } else { "to lift, {minutes} min." }
   expect view.draw(game).text().contains(quote)
   expect wording.message(tried).0.contains("Digging took {minutes} min.") == (minutes > 0)
+  if tried.phase() is :packing { truth.check_sides(tried) }
 }
 
 // Whatever the rider presses first, if Space would then deliver, the screen has to quote for it.

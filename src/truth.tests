@@ -1,7 +1,9 @@
 // Compares the jobs that the screen names with what then happens, on a copy of the game.
 import ./app { App }
+import ./courier
 import ./grid { Direction }
 import ./job { Job, Tag }
+import ./pile { Pile, Side }
 import ./view
 
 fn screen_line(game: App, row: Int) -> Text { view.draw(game).text().lines()[row] }
@@ -37,5 +39,43 @@ pub fn check_spill(game: App, direction: Direction) {
     names = crash.strip_prefix("Crash! That's the end of the ") else panic("it says {crash}")
     expect names.trim_suffix(".").split_text(", ").list().sorted()
       == broken.map(job => job.cargo.title).sorted()
+  }
+}
+
+// The jobs that have to be lifted off when that one is unloaded.
+fn lifted_to_reach(load: Pile, job: Job) -> List<Job> {
+  var rest = copy load
+  index = load.jobs().find(job) else panic("it's aboard")
+  rest.unload(index).map(item => item.job)
+}
+
+// What follows the word in that line, if it's there.
+fn text_after(line: Str, word: Str) -> Text? { line.cut_text("{word} ").1.map(rest => copy rest) }
+
+// The letters that should follow a word, which is left out if there are none.
+fn letters_if_any(jobs: [Job]) -> Text? {
+  if jobs.is_empty() { none } else { letters_of(jobs) }
+}
+
+// Straps the next item to each side in turn. The game has to be waiting for that choice.
+pub fn check_sides(game: App) {
+  lines = view.draw(game).text().lines().map(line => copy line)
+  next = game.day.ground[0].job
+  for index, side in Side.all {
+    var tried = copy game
+    courier.strap(edit tried, side)
+    load = tried.day.load
+    buried = load.jobs().filter(job => lifted_to_reach(load, job).has(next))
+    expect text_after(lines[16 + 2 * index], "buries") == letters_if_any(buried)
+  }
+}
+
+// The board also says what each job is under, counting an item that's about to be strapped on.
+pub fn check_board(game: App) {
+  lines = view.draw(game).text().lines().map(line => copy line)
+  load = game.shown_load()
+  for job in load.jobs() {
+    under = text_after(lines[16 + Int(job.tag)], "under").map(rest => copy rest.cut(' ').0)
+    expect under == letters_if_any(lifted_to_reach(load, job))
   }
 }
