@@ -227,3 +227,60 @@ test "so they do when one item buries all five others" {
   ])
   expect view.draw(game).text().contains("under BCDEF")
 }
+
+fn pick_up(edit today: Day, cargo: Cargo, is_late: Bool = true) {
+  today.post(Job { ..job_for(:a, cargo, to: 0), due: schedule.opening - Int(is_late) })
+  today.pick_up()
+}
+
+// It's past closing time, and the bike is empty and back where it began.
+fn finished_day(delivered: Int, missed: Int, spills: Int) -> Day {
+  var today = day_with([".."], [])
+  for index in 0..delivered {
+    pick_up(edit today, :rice, is_late: index % 2 == 0)
+    today.strap(:top)
+    _ = today.deliver()
+  }
+
+  // Each spill loses two jobs: the eggs break, and the fridge is too late to hand back.
+  for _ in 0..spills {
+    for cargo in [Cargo.eggs, :fridge] {
+      pick_up(edit today, cargo)
+      today.strap(:left)
+    }
+
+    _ = today.tip_over(:east)
+    today.leave_loose()
+  }
+
+  for _ in 0..missed { today.post(job_for(:a, :hens)) }
+  while today.clock < schedule.closing {
+    for way in [Direction.east, :west] { _ = today.ride(way) }
+  }
+
+  today
+}
+
+type Few = Int where 0 <= it <= 12
+
+test "the results count every job, and cargo that's on the ground as well as on the bike" (
+  delivered: Few,
+  missed: Few,
+  spills: Few,
+) {
+  var today = finished_day(delivered, missed, spills)
+  aboard = each(0..=6)
+  on_ground = each(0..=6 - aboard)
+  for _ in 0..aboard {
+    pick_up(edit today, :rice)
+    today.strap(:top)
+  }
+
+  for _ in 0..on_ground { pick_up(edit today, :rice) }
+
+  // An offer that's still waiting isn't with the rider.
+  today.post(job_for(:b, :hens))
+  game = App { seed: 1, day: today, rng: random.new(1) }
+  expect view.draw(game).text().lines()[18]
+    == "Delivered {delivered}   Still with you {aboard + on_ground}   Missed or lost {missed + 2 * spills}   Spills {spills}"
+}
