@@ -27,7 +27,7 @@ None.
 - Digging costs time: 10 minutes for each item in the way. The item being delivered is handed over for free.
 - At a door, the screen always says what Space would do, and how long the digging would take.
 - Items that were lifted off have to be strapped back on, or left, before the bike moves. They can go on any side, in any order.
-- A spill takes 20 minutes, and 10 for each item. The bike stays in its square, facing the way that it tried to go. The eggs, cake, mirror and television break, and those jobs are lost.
+- A spill takes 20 minutes, and 10 for each item. The bike stays in its square, facing the way that it tried to go. The eggs, cake, mirror and television break, and those jobs are lost. A spill that ends the day goes straight to the results, which count those jobs but don't name them.
 - An item that's left at its own door, up to and including the minute that it's due, goes back on offer. Otherwise leaving it loses the job, after a question, and there's no fine.
 - There are up to six jobs at once, never two with the same cargo or address. Each morning has a sofa. Addresses show on the map before their streets do.
 - A job that isn't picked up by its deadline is withdrawn. A hopeless one stays on the board until then, since withdrawing it sooner would give away streets that the rider hasn't seen.

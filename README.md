@@ -20,6 +20,7 @@ It needs a UTF-8 terminal of at least 80 by 24, and opens on a page that explain
 - To deliver something, you lift off everything that rests on it or hangs from it, at 10 minutes an item. Riding a square takes 2.
 - With a lean over 6, you can turn tightly only toward the heavy side. Over 24, any move tips the bike. Such moves are marked `!!`, and are made only if you then press y.
 - Jobs often run the same way, and you can carry several at once.
+- At the day's results, y starts the next day. Nothing is saved, so q always asks before it quits.
 
 ## What's proved
 - **Fit.** The whole load, with each item at its cargo's size, always fits the square that the bike is in. A move is blocked only if the load doesn't fit the next square, and strapping is refused only if it wouldn't fit this one. While riding, a waiting job can be picked up at its own door whatever the load, and nowhere else.
@@ -28,13 +29,15 @@ It needs a UTF-8 terminal of at least 80 by 24, and opens on a page that explain
 - **Corners.** Lean is the sum of each item's weight times its distance from the middle, and an item strapped to a side adds lean toward that side. A move that fits would tip the bike just when the lean is over 24, or when it's over 6 and the bike turns away from its heavy side in a square that isn't an avenue or a market. While riding, an arrow raises a warning about such a move, and makes any other that fits.
 - **Fares.** No job is lost track of or doubled during a day. Only a delivery pays: for an item that was on the bike, at its address, in full if it's on time and half if it's late. Cargo that's brought there before closing is taken however late it is. The day ends just when it's 18:00 or no job is open, and never on a job that's still on time. The day's total is the sum of those payments, and is what goes on record when the next day starts.
 - **Losing cargo.** A job is lost only if nobody picked it up by its deadline, or at a yes to a question about it. A yes to leaving an item loses only that one, and a spill breaks just the eggs, cake, mirror and television. Cargo that's left goes back on offer just when it's at its own door, up to and including the minute that it's due.
-- **Quitting.** While a day is under way, the quit command only asks, and it takes a yes to go. Ctrl-C, and q in a window that's too small, go around that.
+- **Quitting.** At any time of day, the results included, the quit command only asks, and the game quits just at a yes to that question. The help can't cover it. Asking and answering leave the map, the fares and the day as they were. At the results, commands for riding or packing do nothing, and a yes with no question or help up starts the next day. Ctrl-C, a signal, and q in a window that's too small go around the question.
 - **Fair work.** When a job is phoned in, there's a way for an empty bike from the rider to the cargo, and a way on that fits the cargo on top. Riding them, with one turn back before each, ends by the deadline and before 18:00.
 
 The proofs stop at the game's state, and say nothing of what's drawn. They cover calls that return, and don't rule out a panic. They take the cargo's sizes and weights, and what it means to hang from something, as given.
 
 ## What's only tested
-- That the screen shows the warnings, signs, costs and score, and that each day's total is printed on the way out. In generated cities, the flags and the quoted costs are compared with what then happens.
+- That the screen shows the warnings, questions, signs, costs and score, and that each day's total is printed on the way out. In generated cities, the flags and the quoted costs are compared with what then happens.
+- That the warning and the crash name just what a spill breaks, that each side names just the jobs that it would bury, and that the board says what each job is under. These are compared with what then happens, for every mix of fragile cargo and for generated loads. The counts at the results are tested too.
+- That the program ends when the game has quit, and at no other key but Ctrl-C, or q in a window that's too small. Every key is tried while riding and packing, at each question, on the help page and at the results.
 - That the other keys give the right commands, and that y doesn't count with a modifier, in a paste or in a window that's too small.
 - Which square lies in each direction, and which side the arrows choose for an item. The proofs rely on both.
 - Which item a new one hangs from at a side, and so how high it sits.
