@@ -12,6 +12,9 @@ None.
 6. **Fair work.** Every job could be done on time by itself when it's phoned in, and no load can trap me for good.
 7. **True warnings.** What the screen says that a spill would break, or a side would bury, is just what it then does.
 8. **Quitting.** At any time of day, the game quits only when I've said yes to a question about quitting. Ctrl-C, a signal, and q in a window that's too small are the only exceptions. Turning that question down changes nothing: my map, my fares and the day are as they were.
+9. **True times.** For cargo aboard, a time without a question mark is exact: riding that way is never refused or flagged, and delivers at just that minute, if the day lasts. In the real city, that load can't beat a time that's shown, or get through where it says `no way`.
+10. **No peeking.** What's really under the fog makes no difference to any time, any drawn way, or whether g will ride.
+11. **The same ride.** g leaves the clock, the map, the load and the jobs just as the same arrows would.
 
 ## Other rules
 - An item at a side hangs level with whatever sticks out furthest there, and rests on that alone. One on top is lowered over the middle of the bike, and rests on all that it touches.
@@ -37,4 +40,13 @@ None.
 - At the results, Esc and n do nothing, and y starts the next day unless a question is up. q asks below the results, and closes the help first if that's open. A yes then quits without starting another day.
 - "Still with you" at the results counts cargo on the ground as well as on the bike.
 - The next day has the same city and keeps the map. Nothing is saved between runs, and each day's fares are printed on the way out.
+- A way is a run of moves, from the bike's square and heading, that the load can make with no refusal and no warning. Unmapped squares count as open road with room to turn wide, except on the map's edge, which is never road. A door at either end counts as mapped.
+- The game uses the quickest way, and among equals the one with the fewest unmapped squares.
+- The time for cargo aboard is the way to its address, plus the digging. For a waiting job it's the way to its door with the present load, plus the way on with that cargo alone on top, setting off in any direction. It has a `?` unless all of that is mapped, and can pass 18:00.
+- While packing, ways and times are for the load with the chosen side. Other cargo on the ground has none, and nor does any job if that side would be refused.
+- Tab follows the next open job by letter, and after the last, none. A job is followed until it's delivered, lost or withdrawn, so also when it's picked up, lifted off or handed back. Each day starts with none.
+- The followed job's way leads to its `+` while it waits, and then to its address. Its drawing hides no sign, door, `!!` or fog. A square that it crosses twice shows the earlier move.
+- g rides that way if it's wholly mapped, and doesn't pick up or deliver. It stops early only when that job is withdrawn or the day ends. If it can't ride, it says why. It does nothing while packing or at the results, and closes the help as other keys do.
+- After g, the screen names the last job that was withdrawn on the way. Of several that go on one move, it names the followed one.
+- Looking and following take no time.
 - The game is paused while the window is smaller than 80 by 24.
