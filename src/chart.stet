@@ -29,6 +29,21 @@ fn Chart.add_with_neighbors(edit self, center: Spot) {
   }
 }
 
+// The best that the city could turn out to be: all that's unmapped is open road with room to turn
+// wide, except on the map's edge.
+pub fn Chart.best_case(self, town: City) -> City {
+  var hoped = City.new()
+  for spot in city.spots() {
+    if @has(spot) {
+      hoped.set(spot, town.at(spot))
+    } else if city.is_within_edge(spot) {
+      hoped.set(spot, :avenue)
+    }
+  }
+
+  hoped
+}
+
 pub fn Chart.percent_mapped(self, town: City) -> Int {
   roads = city.spots().filter(spot => town.at(spot).is_road())
   100 * roads.count(spot => @has(spot)) / roads.size

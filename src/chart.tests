@@ -24,3 +24,12 @@ test "what's been seen stays on the map" {
   chart.look_around(town, Spot { x: 19, y: 0 })
   expect chart.percent_mapped(town) == 60
 }
+
+test "at best, all that's unmapped is open road, but for the map's edge" {
+  town = city_from([".3.......", "#c#", "#.#", "#4#"])
+  hoped = seen_from_corner(town).best_case(town)
+  expect hoped.at(Spot { x: 1, y: 0 }) == :alley(3) and hoped.at(Spot { x: 2, y: 1 }) == :building
+  expect hoped.at(Spot { x: 1, y: 3 }) == :avenue and hoped.at(Spot { x: 23, y: 13 }) == :avenue
+  (x, y) = each((7, 0), (0, 7), (24, 7), (7, 14))
+  expect hoped.at(Spot { x, y }) == :building
+}

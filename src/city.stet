@@ -21,6 +21,9 @@ pub fn City.new() -> City {
 
 pub fn is_inside(spot: Spot) -> Bool { 0 <= spot.x < columns and 0 <= spot.y < rows }
 
+// No city has a road on the outermost squares of the map.
+pub fn is_within_edge(spot: Spot) -> Bool { 0 < spot.x < columns - 1 and 0 < spot.y < rows - 1 }
+
 // Beyond the map's edge there are only buildings.
 pub fn City.at(self, spot: Spot) -> Terrain {
   if is_inside(spot) { @squares[spot.y * columns + spot.x] } else { :building }

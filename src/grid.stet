@@ -29,5 +29,10 @@ pub fn Spot.next(self, direction: Direction) -> Spot {
   Spot { x: @x + direction.dx, y: @y + direction.dy }
 }
 
+// Where a move in that direction came from.
+pub fn Spot.previous(self, direction: Direction) -> Spot {
+  Spot { x: @x - direction.dx, y: @y - direction.dy }
+}
+
 expect Spot { x: 3, y: 3 }.next(:north) == Spot { x: 3, y: 2 }
 expect Direction.south.turn_to(:east) == :left and Direction.west.turn_to(:north) == :right

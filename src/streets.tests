@@ -38,6 +38,12 @@ test "no junction is an alley or an arch" (seed: u32) {
   expect city.junctions().all(spot => town.at(spot) is :lane | :avenue)
 }
 
+test "the map's edge is never road" (seed: u32) {
+  town = city_of(seed)
+  edge = city.spots().filter(spot => spot.x is 0 | 24 or spot.y is 0 | 14)
+  expect edge.all(spot => not town.at(spot).is_road() and not city.is_within_edge(spot))
+}
+
 test "a seed always gives the same city, and another seed another" {
   expect city_of(1) == city_of(1) and city_of(1) != city_of(2)
 }
