@@ -3,6 +3,7 @@ import extra/tui { Frame, Style }
 import ./day { Day }
 import ./job { Job, Tag }
 import ./map_view
+import ./outlook { Forecast, Outlook }
 import ./palette
 import ./pile { Pile }
 import ./schedule
@@ -12,9 +13,13 @@ const soon = 30
 
 const kilograms_per_weight = 10
 
+// The longest row runs one cell past the map, which still leaves a gap before the side column.
+const width = map_view.width + 1
+
 // `load` is the pile that the rest of the screen shows.
 pub fn draw(today: Day, load: Pile) -> Frame {
-  var frame = Frame.new((map_view.width, Tag.all.size))
+  var frame = Frame.new((width, Tag.all.size))
+  prospects = Outlook.new(today, load)
   for job in today.open_jobs() {
     row = Int(job.tag)
     cargo = job.cargo
@@ -23,21 +28,26 @@ pub fn draw(today: Day, load: Pile) -> Frame {
     frame.put(
       0,
       row,
-      "{job.tag.letter()} ",
+      job.tag.letter(),
       if is_waiting { palette.job_text(job.tag) } else { palette.job_block(job.tag) },
     )
-    frame.put(3, row, cargo.title, palette.job_text(job.tag))
-    frame.put(15, row, "↔{cargo.width} ∩{cargo.height} {kilograms}kg", palette.plain)
-    frame.put(26, row, "${job.fare_at(today.clock)}".pad_start(3), palette.strong)
+    frame.put(2, row, cargo.name, palette.job_text(job.tag))
+    frame.put(9, row, "↔{cargo.width} ∩{cargo.height} {kilograms}kg", palette.plain)
+    frame.put(20, row, "${job.fare_at(today.clock)}".pad_start(3), palette.strong)
     (deadline, deadline_style) = deadline_for(job, today.clock)
-    frame.put(30, row, deadline, deadline_style)
+    frame.put(24, row, deadline, deadline_style)
+    if prospects.forecast(job) is some(forecast) {
+      (time, time_style) = time_for(job, forecast)
+      frame.put(33, row, time, time_style)
+    }
+
     (status, status_style) = if is_waiting {
       ("waiting", palette.faint)
     } else {
       status_in(load, job)
     }
 
-    frame.put(39, row, status, status_style)
+    frame.put(40, row, status, status_style)
   }
 
   frame
@@ -48,6 +58,14 @@ fn deadline_for(job: Job, now: Int) -> (Text, Style) {
   (
     "by {schedule.time_text(job.due)}",
     if job.due - now <= soon { palette.caution } else { palette.plain },
+  )
+}
+
+fn time_for(job: Job, forecast: Forecast) -> (Text, Style) {
+  :at(minute, is_mapped) = forecast else return ("no way", palette.bad)
+  (
+    "{schedule.time_text(minute)}{if is_mapped { "" } else { "?" }}",
+    if minute > job.due { palette.bad } else { palette.strong },
   )
 }
 

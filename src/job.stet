@@ -2,7 +2,8 @@
 import ./grid { Spot }
 import ./schedule
 
-// Widths and heights are in the units of the signs on alleys and arches.
+// Widths and heights are in the units of the signs on alleys and arches. The board has no room for
+// a title, and shows the case's name, so that's six letters at most.
 pub table Cargo | title: Str | width: Int | height: Int | weight: Int | is_fragile: Bool
     | base_fare: Int {
   eggs   | "eggs"        | 2 | 1 | 1 | true  | 4

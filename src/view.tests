@@ -239,7 +239,7 @@ test "a spill of the eggs and the mirror names both, before and after" {
 test "the top would bury both the cake and the eggs, and the left and the right nothing" {
   var game = App.new(7)
   lines = screen_after(edit game, "dd  ssaassaassaawwwwaa  ssaawwaa ").lines()
-  expect lines[17].contains("↑ top") and lines[18].ends_with("under D        buries CE")
+  expect lines[17].contains("↑ top") and lines[18].ends_with("under D       buries CE")
 
   // Below the left and the right, nothing follows the board's last word.
   expect lines[15].contains("← left") and lines[16].ends_with("waiting")

@@ -1,0 +1,76 @@
+// Times, following a job and riding there, as a player of city 7 sees them.
+import extra/term_ui as ui
+import extra/tui { Frame }
+import ./app { App }
+import ./view
+
+// Types the keys, and returns the screen.
+fn press(edit game: App, keys: Str) -> Frame {
+  var session = ui.Session.new((80, 24))
+  session.send_keys(keys)
+  session.render((edit provider) => with ui.View = edit provider { view.show(edit game) })
+}
+
+// What the board says of when each job would be delivered, from A to F.
+fn times(screen: Frame) -> List<Text> {
+  screen.text().lines()[16..22].map(line => {
+    copy line.char_list().first_items(39).last_items(6).map(each => "{each}").join("").trim()
+  })
+}
+
+// The letters of the jobs whose times are red.
+fn red_times(screen: Frame) -> Text {
+  rows = screen.runs()[16..22]
+  var letters = ""
+  for row, time in times(screen) {
+    if rows[row].any(run => run.text == time and run.style.color is :red) {
+      letters.push("ABCDEF"[row])
+    }
+  }
+
+  letters
+}
+
+fn clock(screen: Frame) -> Text {
+  heading = screen.text().lines()[0]
+  copy (heading.words().first_where(word => word.has(':')) else panic("it says {heading}"))
+}
+
+test "each of the morning's jobs has a time" {
+  var game = App.new(7)
+  screen = press(edit game, "")
+  expect times(screen) == ["08:40?", "09:00?", "08:56?", "09:04?", "08:36?", "08:48?"]
+  expect red_times(screen).is_empty()
+}
+
+test "the times follow the chosen side, and one that's too wide and lopsided leaves no way" {
+  var game = App.new(7)
+  top = press(edit game, "dd  wwwwddss ")
+  expect clock(top) == "08:20" and times(top)[4..] == ["09:22?", "09:08?"]
+  expect times(press(edit game, "d"))[4..] == ["09:20?", "09:16?"]
+  left = press(edit game, "a")
+  expect times(left)[4..] == ["no way", "no way"] and not left.text().contains("will tip it")
+}
+
+test "a time includes the digging that the chosen side would add" {
+  var game = App.new(7)
+  top = press(edit game, "dd  ssaassaassaawwwwaa  ssaawwaa ")
+  expect clock(top) == "08:56" and times(top)[4] == "09:20"
+  expect times(press(edit game, each("a", "d")))[4] == "09:10"
+}
+
+test "a time is red if it's after that job's deadline" {
+  var game = App.new(7)
+  screen = press(edit game, "ad".repeat(19))
+  expect clock(screen) == "11:44" and times(screen)[..2] == ["12:28?", "12:32?"]
+  expect red_times(screen).has('A') and not red_times(screen).has('B')
+}
+
+const sofa_at_dusk = "aaaaaa  ddddwwddwwwwddaassss{"ws".repeat(44)}"
+
+test "a time can pass closing time" {
+  var game = App.new(7)
+  screen = press(edit game, sofa_at_dusk)
+  expect clock(screen) == "17:48" and times(screen)[0] == "18:04" and times(screen)[4] == "no way"
+  expect red_times(screen).has('A') and red_times(screen).has('E')
+}
