@@ -34,6 +34,8 @@ pub type App {
   pub readonly notice: Notice? = none,
   pub readonly shows_help: Bool = false,
   pub readonly has_quit: Bool = false,
+  // The job whose way is shown, which is always an open one.
+  pub readonly followed: Job? = none,
   chosen_side: Side? = none,
   rng: Rng,
 }
@@ -227,7 +229,8 @@ fn App.handle_riding(edit self, command: Command) {
     :arrow(direction) => @ride(direction)
     :act => @use_door()
     :lift => @lift()
-    :skip | :leave | :yes | :no | :help | :quit => {}
+    :skip => @follow_next()
+    :leave | :yes | :no | :help | :quit => {}
   }
 }
 
@@ -253,6 +256,7 @@ fn App.handle_evening(edit self, command: Command) {
     @past_earnings.push(@day.earnings())
     @day = Day.new(@day.city, @day.chart, streets.depot)
     @chosen_side = none
+    @followed = none
     @fill_board()
   }
 }
@@ -267,6 +271,12 @@ fn App.ride(edit self, direction: Direction) {
       @fill_board()
     }
   }
+}
+
+fn App.follow_next(edit self) {
+  @followed = @day.open_jobs().first_where(job => {
+    @followed is not some(current) or Int(job.tag) > Int(current.tag)
+  })
 }
 
 fn App.use_door(edit self) {
@@ -308,7 +318,7 @@ fn App.leave_loose(edit self) {
 }
 
 fn App.fill_board(edit self) {
-  claim identical(self, App { ..old self, day: @day, rng: @rng })
+  claim identical(self, App { ..old self, day: @day, followed: @followed, rng: @rng })
   claim @day.spills == old @day.spills and @day.deliveries == old @day.deliveries
   claim @day.spot == old @day.spot and @day.heading == old @day.heading
   claim @day.clock == old @day.clock and @day.lost == old @day.lost
@@ -317,6 +327,9 @@ fn App.fill_board(edit self) {
   claim every offer in @day.offers {
     (old @day).offers.has(offer) or dispatch.can_be_done(@day.city, @day.spot, @day.clock, offer)
   }
+
+  // This comes first, since a new job could be just like the one that's ended.
+  if @followed is some(job) and not @day.open_jobs().has(job) { @followed = none }
 
   loop {
     open = @day.open_jobs()

@@ -284,3 +284,14 @@ test "the results count every job, and cargo that's on the ground as well as on 
   expect view.draw(game).text().lines()[18]
     == "Delivered {delivered}   Still with you {aboard + on_ground}   Missed or lost {missed + 2 * spills}   Spills {spills}"
 }
+
+test "Tab passes over letters that no open job has, and is a no at a question" {
+  var game = game_with([".."], [(:eggs, :top)])
+  game.day.post(job_for(:d, :hens))
+  game.play([:skip, :quit, :skip])
+  expect game.followed?.tag == :a and game.question is none
+  game.handle(:skip)
+  expect game.followed?.tag == :d
+  game.handle(:skip)
+  expect game.followed is none
+}

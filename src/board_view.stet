@@ -17,7 +17,7 @@ const kilograms_per_weight = 10
 const width = map_view.width + 1
 
 // `load` is the pile that the rest of the screen shows.
-pub fn draw(today: Day, load: Pile) -> Frame {
+pub fn draw(today: Day, load: Pile, followed: Job? = none) -> Frame {
   var frame = Frame.new((width, Tag.all.size))
   prospects = Outlook.new(today, load)
   for job in today.open_jobs() {
@@ -31,7 +31,12 @@ pub fn draw(today: Day, load: Pile) -> Frame {
       job.tag.letter(),
       if is_waiting { palette.job_text(job.tag) } else { palette.job_block(job.tag) },
     )
-    frame.put(2, row, cargo.name, palette.job_text(job.tag))
+    if followed == job {
+      frame.put(1, row, "▸{cargo.name.pad_end(6)}", palette.job_block(job.tag))
+    } else {
+      frame.put(2, row, cargo.name, palette.job_text(job.tag))
+    }
+
     frame.put(9, row, "↔{cargo.width} ∩{cargo.height} {kilograms}kg", palette.plain)
     frame.put(20, row, "${job.fare_at(today.clock)}".pad_start(3), palette.strong)
     (deadline, deadline_style) = deadline_for(job, today.clock)

@@ -31,6 +31,14 @@ fn red_times(screen: Frame) -> Text {
   letters
 }
 
+// The letters of the rows that are marked.
+fn marked_rows(screen: Frame) -> Text {
+  screen.text()
+    .lines()[16..22]
+    .filter_map(line => line.cut_text("▸").1.map(_ => line[..1]))
+    .join("")
+}
+
 fn clock(screen: Frame) -> Text {
   heading = screen.text().lines()[0]
   copy (heading.words().first_where(word => word.has(':')) else panic("it says {heading}"))
@@ -73,4 +81,42 @@ test "a time can pass closing time" {
   screen = press(edit game, sofa_at_dusk)
   expect clock(screen) == "17:48" and times(screen)[0] == "18:04" and times(screen)[4] == "no way"
   expect red_times(screen).has('A') and red_times(screen).has('E')
+}
+
+test "Tab follows each job by letter, and then none, and takes no time" {
+  var game = App.new(7)
+  morning = game.day
+  expect marked_rows(press(edit game, "")) == ""
+  for letter in ["A", "B", "C", "D", "E", "F", "", "A"] {
+    expect marked_rows(press(edit game, "\t")) == letter and game.day == morning
+  }
+}
+
+test "a job is still followed when it's picked up, lifted off or handed back" {
+  var game = App.new(7)
+  for keys in ["\taaaaaa", " ", "\t", " ", "r", "x"] {
+    expect marked_rows(press(edit game, keys)) == "A"
+  }
+
+  expect game.day.offers.size == 6
+}
+
+test "a job that's delivered, given up, broken or withdrawn isn't, though its letter is reused" {
+  (before, letter, ending) = each(
+    ("\taaaaaa  ddddwwddwwwwdd", "A", " "),
+    ("\taaaaaa  drx", "A", "y"),
+    ("aaaassaa a ssaawwaa a \t\t\tw", "C", "y"),
+    ("\t{"ad".repeat(19)}a", "A", "a"),
+  )
+  var game = App.new(7)
+  expect marked_rows(press(edit game, before)) == letter
+  after = press(edit game, ending)
+  expect marked_rows(after) == "" and game.followed is none and game.day.open_jobs().size == 6
+}
+
+test "each day starts with no job followed" {
+  var game = App.new(7)
+  expect marked_rows(press(edit game, "{sofa_at_dusk}\t")) == "A"
+  morning = press(edit game, "wswsy")
+  expect clock(morning) == "08:00" and marked_rows(morning) == ""
 }

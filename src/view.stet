@@ -61,7 +61,7 @@ pub fn draw(game: App) -> Frame {
 fn draw_street(edit frame: Frame, game: App) {
   load = game.shown_load()
   frame.put_frame(0, 1, map_view.draw(game.day, load))
-  frame.put_frame(0, 1 + city.rows, board_view.draw(game.day, load))
+  frame.put_frame(0, 1 + city.rows, board_view.draw(game.day, load, game.followed))
   frame.put_frame(side_column, 1, load_view.draw(load))
   choices = if game.phase() is :packing {
     choices_view.draw_sides(game.day, game.side())
