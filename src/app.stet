@@ -6,9 +6,11 @@ import ./dispatch { Situation }
 import ./grid { Direction }
 import ./handling { Obstacle }
 import ./job { Job }
+import ./outlook { Outlook }
 import ./pile { Pile, Side }
 import ./schedule
 import ./streets
+import ./ways { Way }
 
 pub type Command = arrow(Direction) | act | lift | skip | leave | yes | no | help | quit
 
@@ -70,6 +72,12 @@ pub fn App.side(self) -> Side { @chosen_side else @day.ground[0].side }
 // While an item is being strapped on, the screen shows the load as it would be.
 pub fn App.shown_load(self) -> Pile {
   if @phase() is :packing { @day.load_with(@side()) } else { @day.load }
+}
+
+// The way to the followed job's next door. It's both what's drawn and what g rides.
+pub fn App.followed_way(self) -> Way? {
+  job = try @followed
+  Outlook.new(@day, @shown_load()).way_for(job)
 }
 
 spec fn can_steer(game: App) -> Bool {

@@ -33,7 +33,8 @@ table turn_text(turn: Turn) -> Text {
   :back     => "turn back (+{schedule.turning_back} min)"
 }
 
-pub fn draw_moves(today: Day) -> Frame {
+// `first_move` is how the followed job's way begins.
+pub fn draw_moves(today: Day, first_move: Direction? = none) -> Frame {
   var frame = Frame.new((load_view.width, height))
   place = if today.city.at(today.spot) is :avenue {
     "Room to turn wide"
@@ -51,7 +52,12 @@ pub fn draw_moves(today: Day) -> Frame {
       :blocked(obstacle) => (obstacle_text(obstacle), palette.bad)
     }
 
-    frame.put(0, 2 + row, "{arrow(direction)} {text}", style)
+    line = "{arrow(direction)} {text}"
+    if first_move == direction {
+      frame.put(0, 2 + row, "{line} ◂ next", Style { ..palette.way, reverse: true })
+    } else {
+      frame.put(0, 2 + row, line, style)
+    }
   }
 
   frame

@@ -39,6 +39,12 @@ fn marked_rows(screen: Frame) -> Text {
     .join("")
 }
 
+// The arrows of the moves that are marked in the list.
+fn marked_moves(screen: Frame) -> Text {
+  rows = screen.text().lines()[16..20].filter(line => line.ends_with("◂ next"))
+  rows.map(line => "{line.char_list()[52]}").join("")
+}
+
 fn clock(screen: Frame) -> Text {
   heading = screen.text().lines()[0]
   copy (heading.words().first_where(word => word.has(':')) else panic("it says {heading}"))
@@ -119,4 +125,25 @@ test "each day starts with no job followed" {
   expect marked_rows(press(edit game, "{sofa_at_dusk}\t")) == "A"
   morning = press(edit game, "wswsy")
   expect clock(morning) == "08:00" and marked_rows(morning) == ""
+}
+
+test "the way to the sofa is drawn and its first move marked, and both are kept up to date" {
+  var game = App.new(7)
+  expect marked_moves(press(edit game, "")) == ""
+  screen = press(edit game, "\t")
+  expect screen.text().contains("+A{"←·".repeat(5)}/\\") and marked_moves(screen) == "←"
+  expect press(edit game, "d").text().contains("+A{"←·".repeat(6)}=>")
+  at_the_door = press(edit game, "aaaaaaa")
+  expect not at_the_door.text().contains("←·") and marked_moves(at_the_door) == ""
+}
+
+test "while packing, the way is drawn to the address for the chosen side, and then it stays" {
+  var game = App.new(7)
+  top = press(edit game, "\taaaaaa ")
+  expect top.text().contains("<=→·→·→·↑·") and times(top)[0] == "08:44?"
+  left = press(edit game, "a")
+  expect not left.text().contains("→·") and times(left) == List.filled(6, "no way")
+  strapped = press(edit game, "w ")
+  expect strapped.text().contains("<=→·→·→·↑·") and marked_rows(strapped) == "A"
+  expect marked_moves(strapped) == "→"
 }

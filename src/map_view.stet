@@ -1,11 +1,14 @@
 // Draws the city from above. Each square is two cells wide.
 import extra/tui { Frame, Style }
+import ./choices_view
 import ./city { Terrain }
 import ./day { Day }
 import ./grid { Direction, Spot }
 import ./handling
+import ./job { Job }
 import ./palette
 import ./pile { Pile }
+import ./ways { Way }
 
 pub const width = 2 * city.columns
 
@@ -23,7 +26,7 @@ table bike_mark(heading: Direction) -> Str {
 }
 
 // The signs are colored by whether `load` would fit them.
-pub fn draw(today: Day, load: Pile) -> Frame {
+pub fn draw(today: Day, load: Pile, way: Way? = none) -> Frame {
   var frame = Frame.new((width, city.rows))
   for spot in city.spots() {
     (text, style) = if today.chart.has(spot) {
@@ -35,12 +38,11 @@ pub fn draw(today: Day, load: Pile) -> Frame {
     mark(edit frame, spot, text, style)
   }
 
+  if way is some(drawn) { draw_way(edit frame, today, load, drawn) }
+  on_way = way.map(drawn => drawn.squares()) else []
   for job in today.open_jobs() {
-    if today.offers.has(job) {
-      mark(edit frame, job.from, "+{job.tag.letter()}", palette.job_block(job.tag))
-      mark(edit frame, job.to, "⌂{job.tag.name}", palette.job_text(job.tag))
-    } else {
-      mark(edit frame, job.to, "⌂{job.tag.letter()}", palette.job_block(job.tag))
+    for (spot, text, style) in door_marks(today, job) {
+      mark(edit frame, spot, text, Style { ..style, underline: on_way.has(spot) })
     }
   }
 
@@ -52,6 +54,28 @@ pub fn draw(today: Day, load: Pile) -> Frame {
 
   mark(edit frame, today.spot, bike_mark(today.heading), bike_style)
   frame
+}
+
+// Open road gets an arrow in its first cell. Signs and fog have to stay, so they're underlined.
+fn draw_way(edit frame: Frame, today: Day, load: Pile, way: Way) {
+  // Where the way doubles back, the earlier move is drawn last.
+  for index, spot in reverse way.squares() {
+    onward = way.moves.get(index + 1) else continue
+    if not today.chart.has(spot) {
+      mark(edit frame, spot, fog.0, Style { ..palette.way, underline: true })
+    } else if today.city.at(spot) is :avenue | :lane {
+      mark(edit frame, spot, choices_view.arrow(onward), palette.way)
+    } else {
+      (text, style) = terrain_mark(today.city.at(spot), spot, load)
+      mark(edit frame, spot, text, Style { ..style, underline: true })
+    }
+  }
+}
+
+fn door_marks(today: Day, job: Job) -> List<(Spot, Text, Style)> {
+  (letter, block) = (job.tag.letter(), palette.job_block(job.tag))
+  if not today.offers.has(job) { return [(job.to, "⌂{letter}", block)] }
+  [(job.from, "+{letter}", block), (job.to, "⌂{job.tag.name}", palette.job_text(job.tag))]
 }
 
 fn mark(edit frame: Frame, spot: Spot, text: Str, style: Style) {

@@ -1,3 +1,4 @@
+import ./outlook { Outlook }
 import ./sketch { day_with, job_for }
 
 fn top_row(today: Day) -> Text { copy draw(today, today.load).text().lines()[0] }
@@ -22,4 +23,33 @@ test "a move that would tip the bike is flagged on the square that it leads to" 
 test "all that hasn't been seen is hidden" {
   lines = draw(day_with([".."], []), Pile.new()).text().lines()
   expect lines[2..].all(line => line == "░░".repeat(city.columns)) and lines.size == city.rows
+}
+
+// The map, with the way to a job whose door is there.
+fn with_way_to(take today: Day, x: Int, y: Int) -> Frame {
+  job = Job { ..job_for(:f, :eggs), from: Spot { x, y }, to: Spot { x: 20, y: 9 } }
+  today.post(job)
+  draw(today, today.load, Outlook.new(today, today.load).way_for(job))
+}
+
+fn underlined(frame: Frame) -> Text {
+  frame.runs().flat_map(row => row.filter(run => run.style.underline).map(run => run.text)).join("")
+}
+
+test "a way has arrows on open road, and underlines signs, doors and fog without hiding them" {
+  var today = day_with([".", ".:3c......"], [])
+  today.post(Job { ..job_for(:a, :eggs), from: Spot { x: 4, y: 1 } })
+  _ = today.ride(:south)
+  frame = with_way_to(today, 8, 1)
+  expect frame.text().lines()[1].starts_with("\\/→·↔3∩3+A→ ░░░░+F░░")
+  expect underlined(frame) == "↔3∩3+A░░░░+F"
+}
+
+test "a way that doubles back shows the earlier move, and leaves a warning showing" {
+  var today = day_with([".", "...", "#.", "#."], [(:hens, :left)])
+  _ = today.ride(:south)
+  lines = with_way_to(today, 1, 3).text().lines()
+  expect lines[1].starts_with("\\/→ ← ██") and lines[2].starts_with("██↓ ██")
+  _ = today.ride(:east)
+  expect with_way_to(today, 1, 3).text().lines()[2].starts_with("██!!██")
 }

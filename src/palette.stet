@@ -10,6 +10,7 @@ pub const good = Style { color: :green }
 pub const caution = Style { color: :yellow }
 pub const bad = Style { color: :red, bold: true }
 pub const alarm = Style { color: :red, bold: true, reverse: true }
+pub const way = Style { color: :numbered(51), bold: true }
 
 table color_number(tag: Tag) -> u8 {
   :a => 220

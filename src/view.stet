@@ -60,13 +60,14 @@ pub fn draw(game: App) -> Frame {
 
 fn draw_street(edit frame: Frame, game: App) {
   load = game.shown_load()
-  frame.put_frame(0, 1, map_view.draw(game.day, load))
+  way = game.followed_way()
+  frame.put_frame(0, 1, map_view.draw(game.day, load, way))
   frame.put_frame(0, 1 + city.rows, board_view.draw(game.day, load, game.followed))
   frame.put_frame(side_column, 1, load_view.draw(load))
   choices = if game.phase() is :packing {
     choices_view.draw_sides(game.day, game.side())
   } else {
-    choices_view.draw_moves(game.day)
+    choices_view.draw_moves(game.day, way?.moves.first())
   }
 
   frame.put_frame(side_column, 1 + load_view.height, choices)

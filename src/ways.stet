@@ -14,6 +14,17 @@ fn Pose.after(self, move: Direction) -> Pose { Pose { spot: @spot.next(move), he
 // `is_mapped` leaves out the squares at either end.
 pub data Way { start: Pose, moves: List<Direction>, minutes: Int, is_mapped: Bool }
 
+// The square that each move leads to.
+pub fn Way.squares(self) -> List<Spot> {
+  var squares = List<Spot>(), spot = @start.spot
+  for move in @moves {
+    spot = spot.next(move)
+    squares.push(spot)
+  }
+
+  squares
+}
+
 fn is_clear(town: City, load: Pile, from: Pose, move: Direction) -> Bool {
   ahead = town.at(from.spot.next(move))
   handling.judge(load, town.at(from.spot), from.heading.turn_to(move), ahead) is :clear
