@@ -12,7 +12,7 @@ import ./schedule
 import ./streets
 import ./ways { Way }
 
-pub type Command = arrow(Direction) | act | lift | skip | leave | yes | no | help | quit
+pub type Command = arrow(Direction) | go | act | lift | skip | leave | yes | no | help | quit
 
 pub type Question = tip(Direction) | give_up | quit
 
@@ -24,6 +24,10 @@ pub type Notice =
   | withdrawn(Job)
   | nothing_here
   | nothing_to_lift
+  | following_nothing
+  | no_way(Job)
+  | way_not_mapped(Job)
+  | already_there(Job)
 
 pub type Phase = riding | packing | evening
 
@@ -104,7 +108,7 @@ pub fn App.handle(edit self, command: Command) {
   claim if @question is some(:tip(_)) { @phase() is :riding and not @shows_help }
 
   // **Fit** and **Corners.** On the road, an arrow does just what the verdict says. Nothing else
-  // moves the bike, until the next day.
+  // but g moves the bike, until the next day.
   claim if command is :arrow(direction) and can_steer(old self) {
     match (old @day).verdict(direction) {
       :clear => @day.spot == (old @day).spot.next(direction) and @day.heading == direction
@@ -114,7 +118,8 @@ pub fn App.handle(edit self, command: Command) {
   }
 
   claim if @day.spot != old @day.spot and @past_earnings == old @past_earnings {
-    command is :arrow(_) and can_steer(old self)
+    (command is :arrow(_) and can_steer(old self))
+      or (command is :go and is_free_in(old self, :riding))
   }
 
   // **Fares.** What's been paid stays paid, and a day's total goes on record as the next begins.
@@ -197,6 +202,9 @@ pub fn App.handle(edit self, command: Command) {
     }
   }
 
+  // While packing, g doesn't even clear a notice.
+  if command is :go and @phase() is :packing and @question is none and not @shows_help { return }
+
   question = @question.take()
   @notice = none
   if question is some(asked) {
@@ -235,6 +243,7 @@ fn App.agree_to(edit self, question: Question) {
 fn App.handle_riding(edit self, command: Command) {
   match command {
     :arrow(direction) => @ride(direction)
+    :go => @go()
     :act => @use_door()
     :lift => @lift()
     :skip => @follow_next()
@@ -254,7 +263,7 @@ fn App.handle_packing(edit self, command: Command) {
       @chosen_side = none
     }
     :leave | :no => if @day.can_hand_back() { @leave_loose() } else { @question = :give_up }
-    :yes | :help | :quit => {}
+    :go | :yes | :help | :quit => {}
   }
 }
 
@@ -275,9 +284,35 @@ fn App.ride(edit self, direction: Direction) {
     :blocked(obstacle) => @notice = :blocked(obstacle)
     :tips => @question = :tip(direction)
     :clear => {
-      if @day.lost.get(lost_before) is some(job) { @notice = :withdrawn(job) }
+      // Of several offers that lapse at once, the followed one is the one to name.
+      lapsed = @day.lost[lost_before..]
+      named = lapsed.first_where(job => @followed == job) else lapsed.first()
+      if named is some(job) { @notice = :withdrawn(job) }
       @fill_board()
     }
+  }
+}
+
+fn App.go(edit self) {
+  job = @followed else {
+    @notice = :following_nothing
+    return
+  }
+
+  match @followed_way() {
+    none => @notice = :no_way(job)
+    some(way) if way.moves.is_empty() => @notice = :already_there(job)
+    some(way) if not way.is_mapped => @notice = :way_not_mapped(job)
+    some(way) => @ride_along(way.moves)
+  }
+}
+
+// **The same ride.** Each move is made just as an arrow makes it.
+fn App.ride_along(edit self, moves: [Direction]) {
+  for move in moves {
+    if @day.verdict(move) is not :clear { panic("a mapped way is never refused or flagged") }
+    @ride(move)
+    if @followed is none or @phase() is :evening { return }
   }
 }
 

@@ -29,7 +29,7 @@ test "a yes to the warning tips the bike" {
 
 test "a warning that was turned down can't be agreed to later" {
   var game = lopsided_game()
-  game.play([:arrow(:east), each(Command.no, :act, :lift, :arrow(:north)), :yes])
+  game.play([:arrow(:east), each(Command.no, :go, :act, :lift, :arrow(:north)), :yes])
   expect game.day == lopsided_game().day
 }
 
@@ -294,4 +294,24 @@ test "Tab passes over letters that no open job has, and is a no at a question" {
   expect game.followed?.tag == :d
   game.handle(:skip)
   expect game.followed is none
+}
+
+// Follows a job that waits four squares east, and rides for it. Job A lapses on the first move.
+fn game_after_going_for(due: Int) -> App {
+  var game = game_with(["....."], [])
+  game.day.post(Job { ..job_for(:a, :eggs, from: 1, to: 2), due: schedule.opening })
+  game.day.post(Job { ..job_for(:b, :hens, from: 4, to: 3), due })
+  game.play([:skip, :skip, :go])
+  game
+}
+
+test "g rides on when another job is withdrawn, and then says so" {
+  game = game_after_going_for(schedule.opening + 8)
+  expect game.day.spot.x == 4 and game.followed?.tag == :b
+  expect game.notice is some(:withdrawn(job)) and job.tag == :a
+}
+
+test "if the followed job is withdrawn along with another, it's the one that's named" {
+  game = game_after_going_for(schedule.opening)
+  expect game.day.spot.x == 1 and game.notice is some(:withdrawn(job)) and job.tag == :b
 }

@@ -2,6 +2,7 @@
 import extra/term_ui as ui
 import extra/tui { Frame }
 import ./app { App }
+import ./grid { Spot }
 import ./view
 
 // Types the keys, and returns the screen.
@@ -44,6 +45,8 @@ fn marked_moves(screen: Frame) -> Text {
   rows = screen.text().lines()[16..20].filter(line => line.ends_with("◂ next"))
   rows.map(line => "{line.char_list()[52]}").join("")
 }
+
+fn message(screen: Frame) -> Text { screen.text().lines()[22] }
 
 fn clock(screen: Frame) -> Text {
   heading = screen.text().lines()[0]
@@ -146,4 +149,83 @@ test "while packing, the way is drawn to the address for the chosen side, and th
   strapped = press(edit game, "w ")
   expect strapped.text().contains("<=→·→·→·↑·") and marked_rows(strapped) == "A"
   expect marked_moves(strapped) == "→"
+}
+
+test "g rides to the sofa's door, though the way on from there is unmapped" {
+  var game = App.new(7)
+  morning = game.day
+  expect message(press(edit game, "g")) == "You're following nothing. Tab follows a job."
+  expect game.day == morning
+  at_the_door = press(edit game, "\tg")
+  expect clock(at_the_door) == "08:12" and message(at_the_door) == "Space picks up the sofa (A)."
+  again = press(edit game, "g")
+  expect clock(again) == "08:12" and message(again).starts_with("You're already there")
+  expect again.text().lines()[23] == "Space picks up the sofa (A)."
+}
+
+test "g rides on to the address only once that way is mapped" {
+  var game = App.new(7)
+  exploring = press(edit game, "g\tgg aw ddddwwd")
+  expect clock(exploring) == "08:30" and times(exploring)[0] == "08:44?"
+  before = game.day
+  expect message(press(edit game, "g")).contains("isn't mapped") and game.day == before
+  expect times(press(edit game, "d"))[0] == "08:44"
+  expect message(press(edit game, "g")) == "Space delivers the sofa (A)."
+  delivered = press(edit game, " ")
+  expect clock(delivered) == "08:44" and message(delivered) == "Delivered the sofa for $32."
+  expect delivered.text().lines()[16].starts_with("A fridge") and times(delivered)[0] == "10:04?"
+  expect marked_rows(delivered) == ""
+}
+
+const hung_on_the_left = "aaaassaa a ssaawwaa a "
+
+test "g takes a lopsided load the long way around, with no warning" {
+  var game = App.new(7)
+  hung = press(edit game, hung_on_the_left)
+  expect clock(hung) == "08:32" and times(hung)[2..5] == ["09:38?", "09:20?", "09:40"]
+  following = press(edit game, "\t".repeat(5))
+  expect marked_rows(following) == "E" and marked_moves(following) is "←" | "↓"
+  there = press(edit game, "g")
+  expect clock(there) == "09:08" and message(there) == "Space picks up the cake (E)."
+  expect game.day.spills == 0 and marked_rows(press(edit game, "\t\t")) == ""
+}
+
+test "at a warning, g only turns it down" {
+  var game = App.new(7)
+  warned = press(edit game, "{hung_on_the_left}{"\t".repeat(5)}w")
+  expect message(warned).contains("will tip the bike!")
+  before = game.day
+  after = press(edit game, "g")
+  expect message(after) == "" and clock(after) == "08:32" and marked_rows(after) == "E"
+  expect game.day == before
+}
+
+test "g stops where its job is withdrawn" {
+  var game = App.new(7)
+  start = press(edit game, "ad".repeat(19))
+  expect clock(start) == "11:44" and game.day.spot == Spot { x: 13, y: 7 }
+  stopped = press(edit game, "\tg")
+  expect clock(stopped) == "11:52" and game.day.spot == Spot { x: 11, y: 7 }
+  expect message(stopped) == "Someone else has taken the sofa."
+  expect stopped.text().lines()[16].starts_with("A hens") and marked_rows(stopped) == ""
+}
+
+test "g stops when the day ends, and does nothing at the results" {
+  var game = App.new(7)
+  results = press(edit game, "{sofa_at_dusk}\tg").text()
+  expect results.contains("Day 1  18:00") and results.contains("The day's fares came to $0.")
+  expect results.contains("Still with you 1 ") and press(edit game, "g").text() == results
+}
+
+test "g says so if there's no way" {
+  var game = App.new(7)
+  _ = press(edit game, "\tg a ")
+  before = game.day
+  expect message(press(edit game, "g")).starts_with("There's no way") and game.day == before
+}
+
+test "g does nothing while packing, and leaves a notice up" {
+  var game = App.new(7)
+  crash = press(edit game, "\tg a ay")
+  expect message(crash) == "Crash! Nothing broke." and press(edit game, "g").text() == crash.text()
 }

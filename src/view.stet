@@ -96,6 +96,7 @@ fn command_for(key: Key) -> Command? {
     :down | :char('s' | 'j') => :arrow(:south)
     :left | :char('a' | 'h') => :arrow(:west)
     :enter | :char(' ') => :act
+    :char('g') => :go
     :char('r') => :lift
     :tab => :skip
     :char('x') => :leave

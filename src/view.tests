@@ -211,7 +211,7 @@ test "any other key that the game uses turns that question down, and does nothin
   expect results.lines()[23] == "y ride again tomorrow   q quit"
   evening = game.day
   arrows: List<Text> = ["\x1b[A", "\x1b[B", "\x1b[C", "\x1b[D"]
-  for key in "nq \x1b\r\trx?wasdhjkl".char_list().map(key => "{key}") + arrows {
+  for key in "nq \x1b\r\tgrx?wasdhjkl".char_list().map(key => "{key}") + arrows {
     expect screen_after(edit game, "q{key}") == results and game.day == evening
   }
 

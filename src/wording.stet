@@ -92,6 +92,11 @@ fn notice_text(notice: Notice, load: Pile) -> (Text, Style) {
     :withdrawn(job) => ("Someone else has taken the {job.cargo.title}.", palette.caution)
     :nothing_here => ("Nobody here needs you. Pick up at a +, and deliver at a ⌂.", palette.plain)
     :nothing_to_lift => ("There's nothing on the bike.", palette.plain)
+    :following_nothing => ("You're following nothing. Tab follows a job.", palette.plain)
+    :no_way(job) => ("There's no way to the door for {name(job)} with this load.", palette.caution)
+    :way_not_mapped(job) =>
+      ("The way for {name(job)} isn't mapped yet. Explore it with the arrows.", palette.plain)
+    :already_there(job) => ("You're already there, at the door for {name(job)}.", palette.plain)
   }
 }
 
