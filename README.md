@@ -12,7 +12,8 @@ It needs a UTF-8 terminal of at least 80 by 24, and opens on a page that explain
 | Arrows, WASD or HJKL | Ride one square | Choose left, top or right. Down lifts another item off |
 | Space or Enter | Pick up at a `+A`, or deliver at a `⌂A` | Strap it on |
 | r | Lift off the newest item, to repack | The same |
-| Tab | | Strap another item first |
+| Tab | Follow the next job, and after the last, none | Strap another item first |
+| g | Ride to the followed job's door, if the way is mapped | |
 | x or Esc | | Leave it behind |
 | ?, q | Help, quit | Help, quit |
 
@@ -20,6 +21,8 @@ It needs a UTF-8 terminal of at least 80 by 24, and opens on a page that explain
 - To deliver something, you lift off everything that rests on it or hangs from it, at 10 minutes an item. Riding a square takes 2.
 - With a lean over 6, you can turn tightly only toward the heavy side. Over 24, any move tips the bike. Such moves are marked `!!`, and are made only if you then press y.
 - Jobs often run the same way, and you can carry several at once.
+- Each job's row says when you'd deliver it if you went for it now. `09:20?` means that the way isn't all mapped, so it may take longer. `no way`, and a time after the deadline, are red. While you're strapping an item on, the times are for the side that you've chosen.
+- The way for the job that you follow is drawn with arrows, and underlined where it crosses a sign, a door or fog.
 - At the day's results, y starts the next day. Nothing is saved, so q always asks before it quits.
 
 ## What's proved

@@ -229,3 +229,14 @@ test "g does nothing while packing, and leaves a notice up" {
   crash = press(edit game, "\tg a ay")
   expect message(crash) == "Crash! Nothing broke." and press(edit game, "g").text() == crash.text()
 }
+
+test "the line of keys and the help explain times, Tab and g, with nothing cut off" {
+  var game = App.new(7)
+  expect press(edit game, "").text().lines()[23]
+    == "arrows ride  Space pick up/deliver  Tab follow  g go  r repack  ? help  q quit"
+  help = press(edit game, "?").text()
+  expect help.contains("if you went now, in red if\n") and help.contains("isn't all mapped.\n")
+  expect help.contains("that you follow  ")
+    and help.contains("Tab     follow a job, or while packing,\n")
+  expect help.contains("g       go to its door, by a mapped way\n")
+}

@@ -9,7 +9,6 @@ import ./wording
 const help_text = """
   You ride a motorbike taxi, and you carry whatever people want moved. Earn all
   you can by {schedule.time_text(schedule.closing)}. The way to do that is to take several jobs at once.
-
   Strap each pickup to the left, right or top of the pile. The top makes it
   taller and buries things. A side makes it wider, and makes it lean.
 
@@ -18,10 +17,12 @@ const help_text = """
   Leaning   Past a lean of {max_steady_lean}, you can only turn tightly toward the heavy side.
             Past {max_lean}, any move tips the bike. You're always warned first.
   Fares     A late delivery pays half. A spill breaks anything fragile.
+  Times     Each job's row says when you'd deliver it if you went now, in red if
+            that's late or there's no way. A ? means the way isn't all mapped.
   """
 
 pub fn draw_help(edit frame: Frame) {
-  for row, line in help_text.lines() { frame.put(1, 2 + row, line, palette.plain) }
+  for row, line in help_text.lines() { frame.put(1, 1 + row, line, palette.plain) }
   legend = [
     (Run { text: "+A", style: palette.job_block(:a) }, "pick up job A here"),
     (Run { text: "⌂A", style: palette.job_block(:a) }, "deliver it here (⌂a until then)"),
@@ -31,6 +32,7 @@ pub fn draw_help(edit frame: Frame) {
     (Run { text: "··", style: palette.faint }, "room to turn wide, either way"),
     (Run { text: "!!", style: palette.alarm }, "riding there would tip the bike"),
     (Run { text: "░░", style: palette.faint }, "not mapped yet"),
+    (Run { text: "→→", style: palette.way }, "the way for the job that you follow"),
   ]
   for row, (mark, meaning) in legend {
     frame.put_row(1, 14 + row, [mark, Run { text: " {meaning}" }])
@@ -40,11 +42,12 @@ pub fn draw_help(edit frame: Frame) {
     ("arrows", "ride, or choose a side"),
     ("", "(or WASD, or HJKL)"),
     ("Space", "pick up, strap on or deliver"),
+    ("Tab", "follow a job, or while packing,"),
+    ("", "strap another item first"),
+    ("g", "go to its door, by a mapped way"),
     ("r", "lift off the newest item"),
-    ("Tab", "strap another item first"),
     ("x", "leave an item behind"),
-    ("?", "show this page"),
-    ("q", "quit"),
+    ("?, q", "show this page, quit"),
   ]
   for row, (key, meaning) in keys {
     frame.put(41, 14 + row, key, palette.strong)

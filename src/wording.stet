@@ -43,7 +43,7 @@ pub fn keys(game: App) -> Text {
   match game.phase() {
     // A notice has taken the line above, and mustn't hide what Space would cost.
     :riding if game.notice is not none and doorstep_text(game.day) is some(text) => text
-    :riding => "arrows ride   Space pick up or deliver   r repack   ? help   q quit"
+    :riding => "arrows ride  Space pick up/deliver  Tab follow  g go  r repack  ? help  q quit"
     :packing => "←↑→ choose   Space strap   Tab next item   ↓ lift one off   x leave it   ? help"
     :evening => "y ride again tomorrow   q quit"
   }
