@@ -1,4 +1,6 @@
+import ./city { City, Terrain }
 import ./courier
+import ./grid { Spot }
 import ./job { Cargo, Tag }
 import ./sketch { day_with, job_for }
 import ./truth
@@ -314,4 +316,46 @@ test "g rides on when another job is withdrawn, and then says so" {
 test "if the followed job is withdrawn along with another, it's the one that's named" {
   game = game_after_going_for(schedule.opening)
   expect game.day.spot.x == 1 and game.notice is some(:withdrawn(job)) and job.tag == :b
+}
+
+// A morning with that day's map, square and waiting jobs, but in another city and with a gas bottle
+// on that side.
+fn game_in(town: City, like: Day, side: Side) -> App {
+  var today = Day.new(town, like.chart, like.spot)
+  for job in like.offers[1..] { today.post(job) }
+  today.post(Job { ..like.offers[0], cargo: :gas, from: like.spot })
+  today.pick_up()
+  today.strap(side)
+  App { seed: 1, day: today, rng: random.new(1) }
+}
+
+test "what's under the fog changes no time, no drawn way and no ride" (
+  seed: u32,
+  hidden: [Terrain; 7],
+  side: Side,
+) {
+  var explorer = App.new(seed)
+  courier.ride_to(edit explorer, explorer.day.offers[0].from)
+  known = explorer.day
+
+  // Only doors are sure to be roads.
+  doors = known.offers.flat_map(job => [job.from, job.to])
+  var other = copy known.city
+  for index, spot in city.spots() {
+    if known.chart.has(spot) { continue }
+    other.set(spot, if doors.has(spot) { :lane } else { hidden[index % hidden.size] })
+  }
+
+  var real = game_in(known.city, known, side), twin = game_in(other, known, side)
+  for _ in Tag.all {
+    real.handle(:skip)
+    twin.handle(:skip)
+
+    // The heading is left out, for its share of the roads that are mapped.
+    expect view.draw(real).runs()[1..] == view.draw(twin).runs()[1..]
+    var rider = copy real, twin_rider = copy twin
+    rider.handle(:go)
+    twin_rider.handle(:go)
+    expect rider.day.spot == twin_rider.day.spot and rider.day.clock == twin_rider.day.clock
+  }
 }

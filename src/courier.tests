@@ -38,13 +38,14 @@ pub fn ride_to(edit game: App, goal: Spot) {
   expect game.day.spot == goal or game.phase() is :evening
 }
 
-pub fn strap(edit game: App, side: Side) {
-  game.handle(:arrow(match side {
-    :left => :west
-    :top => :north
-    :right => :east
-  }))
+pub table arrow_for(side: Side) -> Direction {
+  :left  => :west
+  :top   => :north
+  :right => :east
+}
 
+pub fn strap(edit game: App, side: Side) {
+  game.handle(:arrow(arrow_for(side)))
   game.handle(:act)
 }
 

@@ -2,6 +2,7 @@
 import extra/tui
 import ./app { App, Command }
 import ./courier
+import ./foresight
 import ./grid { Direction }
 import ./job { Job }
 import ./pile { Side }
@@ -288,4 +289,32 @@ test "a job with the day's last deadline is paid in full on the last move that m
   expect game.day.clock == last_minute and game.day.spot == job.to
   game.handle(:act)
   expect game.day.earnings() == job.fare
+}
+
+type Visits = List<(u8, Side)> where it.size <= 8
+
+// On the second day, most of the city is mapped. Lifting two items off tries the times while
+// packing, with other cargo on the ground.
+test "each time is the model's and can't be beaten, and g rides just as the arrows would" (
+  seed: u32,
+  is_second_day: Bool,
+  visits: Visits,
+  side: Side,
+) {
+  set_time_limit(120s)
+  var game = App.new(seed)
+  if is_second_day {
+    courier.work_all_day(edit game, 1)
+    game.handle(:yes)
+  }
+
+  for (door, chosen) in visits {
+    take_step(edit game, :visit(door, chosen))
+    if game.phase() is :riding { foresight.check_rides(game) }
+  }
+
+  for command in [Command.lift, :lift, :arrow(courier.arrow_for(side)), :act] {
+    if game.phase() is not :evening { foresight.check_times(game) }
+    game.handle(command)
+  }
 }

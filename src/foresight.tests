@@ -1,0 +1,130 @@
+// Compares the times and ways on the screen with a slow model, and with what then happens.
+import ./app { App }
+import ./city { Terrain }
+import ./grid { Direction, Spot }
+import ./handling
+import ./job { Job }
+import ./pile { Pile }
+import ./schedule
+import ./view
+
+// Whether to go by the rider's map, or by the city as it really is.
+type Knowledge = charted | real
+
+fn terrain(game: App, knowledge: Knowledge, spot: Spot) -> Terrain {
+  if knowledge is :real or game.day.chart.has(spot) { return game.day.city.at(spot) }
+  if 1 <= spot.x <= 23 and 1 <= spot.y <= 13 { :avenue } else { :building }
+}
+
+// The minutes that the quickest way takes, and whether any that's as quick is wholly mapped. This
+// goes minute by minute through all the places that the bike could be. With no heading, it sets off
+// in any direction.
+fn model_way(
+  game: App,
+  knowledge: Knowledge,
+  load: Pile,
+  from: Spot,
+  facing: Direction?,
+  door: Spot,
+) -> (Int, Bool)? {
+  var due = Map<Int, List<(Spot, Direction?, Bool)>>(), seen = Set<(Spot, Direction?, Bool)>()
+  due[0] = [(from, facing, true)]
+  var minute = 0
+  while not due.is_empty() {
+    places = due.swap_remove(minute) else []
+    arrived = places.filter(place => place.0 == door)
+    if not arrived.is_empty() { return (minute, arrived.any(place => place.2)) }
+    for (spot, heading, is_mapped) in places {
+      if seen.has((spot, heading, is_mapped)) { continue }
+      seen.add((spot, heading, is_mapped))
+      for move in Direction.all {
+        (next, turn) = (spot.next(move), (heading else move).turn_to(move))
+        (here, ahead) = (terrain(game, knowledge, spot), terrain(game, knowledge, next))
+        if handling.judge(load, here, turn, ahead) is not :clear { continue }
+        is_still_mapped = is_mapped and (next == door or game.day.chart.has(next))
+        later = minute + if turn is :back { 6 } else { 2 }
+        due.get_or_insert(later, []).push((next, move, is_still_mapped))
+      }
+    }
+
+    minute += 2
+  }
+
+  none
+}
+
+// When the job would be delivered, and whether that's by a mapped way.
+fn model_time(game: App, knowledge: Knowledge, job: Job) -> (Int, Bool)? {
+  today = game.day
+  var load = game.shown_load()
+  if load.jobs().find(job) is some(index) {
+    (minutes, is_mapped) = try model_way(game, knowledge, load, today.spot, today.heading, job.to)
+    return (today.clock + minutes + 10 * load.unload(index).size, is_mapped)
+  }
+
+  var alone = Pile.new()
+  alone.strap(job, :top)
+  there = try model_way(game, knowledge, load, today.spot, today.heading, job.from)
+  onward = try model_way(game, knowledge, alone, job.from, none, job.to)
+  (today.clock + there.0 + onward.0, there.1 and onward.1)
+}
+
+fn shown_time(game: App, job: Job) -> Text {
+  row = view.draw(game).text().lines()[16 + Int(job.tag)].char_list()
+  row[33..39].map(each => "{each}").join("").trim()
+}
+
+// Each time has to be the model's, and no later than the best that the real city allows.
+pub fn check_times(game: App) {
+  load = game.shown_load()
+  is_refused = handling.obstacle(load, game.day.city.at(game.day.spot)) is not none
+  for job in game.day.open_jobs() {
+    shown = shown_time(game, job)
+    if is_refused or not (game.day.offers.has(job) or load.jobs().has(job)) {
+      expect shown == ""
+    } else if model_time(game, :charted, job) is some((minute, is_mapped)) {
+      expect shown == "{schedule.time_text(minute)}{if is_mapped { "" } else { "?" }}"
+      expect model_time(game, :real, job) is not some((best, _)) or minute <= best
+    } else {
+      expect shown == "no way" and model_time(game, :real, job) is none
+    }
+  }
+}
+
+// Follows each job in turn, and tries g on a copy. The game has to be waiting for a move.
+pub fn check_rides(take game: App) {
+  while game.followed is not none { game.handle(:skip) }
+  for job in game.day.open_jobs() {
+    game.handle(:skip)
+    expect game.followed == job
+    check_ride(game, job)
+  }
+}
+
+fn check_ride(game: App, job: Job) {
+  today = game.day
+  is_aboard = today.load.jobs().has(job)
+  door = if is_aboard { job.to } else { job.from }
+  var by_g = copy game, by_arrows = copy game
+  by_g.handle(:go)
+  if model_way(game, :charted, today.load, today.spot, today.heading, door) is not some((_, true)) {
+    expect by_g.day == today and by_g.notice is some(:no_way(_) | :way_not_mapped(_))
+    return
+  }
+
+  for move in game.followed_way()?.moves else panic("a way is drawn") {
+    if by_arrows.phase() is :evening or not by_arrows.day.open_jobs().has(job) { break }
+    expect by_arrows.day.verdict(move) is :clear
+    by_arrows.handle(:arrow(move))
+  }
+
+  expect by_g.day == by_arrows.day and by_g.question is none
+  if by_g.phase() is :evening or not by_g.day.open_jobs().has(job) { return }
+  expect by_g.day.spot == door
+  if is_aboard {
+    by_g.handle(:act)
+    expect by_g.day.deliveries.last() is some(delivery)
+      and delivery.job == job
+      and schedule.time_text(delivery.time) == shown_time(game, job)
+  }
+}
