@@ -80,6 +80,8 @@ pub fn App.shown_load(self) -> Pile {
 
 // The way to the followed job's next door. It's both what's drawn and what g rides.
 pub fn App.followed_way(self) -> Way? {
+  claim if result is some(way) { way.minutes == ways.riding_time(@day.heading, way.moves) }
+
   job = try @followed
   Outlook.new(@day, @shown_load()).way_for(job)
 }
@@ -168,8 +170,23 @@ pub fn App.handle(edit self, command: Command) {
       (old @day).lost.has(job) or job == (old @day).ground[0].job
     }
     some(:tip(_)) if command is :yes => day.only_breaks(old @day, @day)
+    // An offer can be both phoned in and withdrawn during one long ride.
+    none if command is :go and is_free_in(old self, :riding) => only_rode(old self, self)
     else => day.only_lapses(old @day, @day)
   }
+
+  // g rides just when the drawn way is mapped, and then takes the time that was worked out for it,
+  // unless the job or the day ends first. At any other time it leaves the day alone.
+  claim if command is :go {
+    if is_free_in(old self, :riding) and (old self).followed_way() is some(way) and way.is_mapped {
+      @followed is none or @phase() is :evening or @day.clock == old @day.clock + way.minutes
+    } else {
+      identical(@day, old @day) and @followed == old @followed
+    }
+  }
+
+  // Following a job takes no time.
+  claim if command is :skip and is_free_in(old self, :riding) { identical(@day, old @day) }
 
   claim if @question is some(:give_up) { command is :leave | :no }
 
@@ -307,9 +324,35 @@ fn App.go(edit self) {
   }
 }
 
+// Whether nothing has happened but riding, and offers coming and going in the meantime.
+spec fn only_rode(before: App, after: App) -> Bool {
+  identical(after, App {
+    ..before,
+    day: after.day,
+    notice: after.notice,
+    followed: after.followed,
+    rng: after.rng,
+  })
+    and (after.followed is none or after.followed == before.followed)
+    and after.day.load == before.day.load
+    and after.day.ground == before.day.ground
+    and after.day.deliveries == before.day.deliveries
+    and after.day.spills == before.day.spills
+    and every job in after.day.lost { before.day.lost.has(job) or job.due < after.day.clock }
+}
+
 // **The same ride.** Each move is made just as an arrow makes it.
 fn App.ride_along(edit self, moves: [Direction]) {
-  for move in moves {
+  claim only_rode(old self, self)
+  claim if @followed is not none and @phase() is not :evening {
+    @day.clock == old @day.clock + ways.riding_time(old @day.heading, moves)
+  }
+
+  for done, move in moves {
+    invariant only_rode(old self, self)
+    invariant @day.clock + ways.riding_time(@day.heading, moves[done..])
+      == old @day.clock + ways.riding_time(old @day.heading, moves)
+
     if @day.verdict(move) is not :clear { panic("a mapped way is never refused or flagged") }
     @ride(move)
     if @followed is none or @phase() is :evening { return }
@@ -365,6 +408,8 @@ fn App.fill_board(edit self) {
   claim @day.spills == old @day.spills and @day.deliveries == old @day.deliveries
   claim @day.spot == old @day.spot and @day.heading == old @day.heading
   claim @day.clock == old @day.clock and @day.lost == old @day.lost
+  claim @day.load == old @day.load and @day.ground == old @day.ground
+  claim @followed is none or @followed == old @followed
 
   // **Fair work.** A new job is judged from where the rider really is, and when.
   claim every offer in @day.offers {

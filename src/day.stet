@@ -1,7 +1,7 @@
 // One working day: where the bike is, what it carries, and what it has earned.
 import ./chart { Chart }
 import ./city { City }
-import ./grid { Direction, Spot }
+import ./grid { Direction, Spot, right_of }
 import ./handling { Verdict, fits }
 import ./job { Job }
 import ./pile { Item, Pile, Side }
@@ -112,23 +112,9 @@ pub fn Day.post(edit self, job: Job) {
   @offers.push(job)
 }
 
-// **Corners.** This goes by the compass and by each item's weight, and doesn't use `turn_to`,
-// `lean` or `judge`. What counts is the square that the bike is in.
+// **Corners.** What counts is the square that the bike is in.
 pub spec fn tips(day: Day, direction: Direction) -> Bool {
-  lean = pile.moment(day.load.items)
-  turns_right = direction == right_of(day.heading)
-  turns_left = day.heading == right_of(direction)
-  is_tight = day.city.at(day.spot) is not :avenue
-  lean.abs() > 24 or (is_tight and ((lean < -6 and turns_right) or (lean > 6 and turns_left)))
-}
-
-spec fn right_of(heading: Direction) -> Direction {
-  match heading {
-    :north => :east
-    :east => :south
-    :south => :west
-    :west => :north
-  }
+  handling.overturns(day.load, day.city.at(day.spot), day.heading, direction)
 }
 
 pub spec fn has_room(day: Day, direction: Direction) -> Bool {

@@ -22,6 +22,15 @@ pub fn Direction.turn_to(self, toward: Direction) -> Turn {
   Turn.all[(Int(toward) - Int(self)).floor_mod(4)]
 }
 
+pub spec fn right_of(heading: Direction) -> Direction {
+  match heading {
+    :north => :east
+    :east => :south
+    :south => :west
+    :west => :north
+  }
+}
+
 // How many squares apart two spots would be if there were no buildings.
 pub fn Spot.blocks_to(self, other: Spot) -> Int { (@x - other.x).abs() + (@y - other.y).abs() }
 

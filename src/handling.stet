@@ -1,6 +1,6 @@
 // Whether the bike can make a move with a given load.
 import ./city { Gauge, Terrain }
-import ./grid { Turn }
+import ./grid { Direction, Turn, right_of }
 import ./pile { Pile, rack }
 
 // A load that leans more than this is lopsided.
@@ -35,6 +35,15 @@ spec fn passes_through(load: Pile, width: Int, height: Int) -> Bool {
       and rack.right - item.outline.left <= 2 * width
       and every other in load.items { item.outline.right - other.outline.left <= 2 * width }
   }
+}
+
+// This goes by the compass and by each item's weight, and doesn't use `turn_to`, `lean` or `judge`.
+pub spec fn overturns(load: Pile, here: Terrain, heading: Direction, move: Direction) -> Bool {
+  lean = pile.moment(load.items)
+  turns_right = move == right_of(heading)
+  turns_left = heading == right_of(move)
+  is_tight = here is not :avenue
+  lean.abs() > 24 or (is_tight and ((lean < -6 and turns_right) or (lean > 6 and turns_left)))
 }
 
 // What keeps this load out of a square, if anything does.

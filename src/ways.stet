@@ -1,7 +1,7 @@
 // Finds the quickest way for a load from one square to another.
 import ./chart { Chart }
 import ./city { City }
-import ./grid { Direction, Spot }
+import ./grid { Direction, Spot, right_of }
 import ./handling
 import ./pile { Pile }
 import ./schedule
@@ -25,12 +25,44 @@ pub fn Way.squares(self) -> List<Spot> {
   squares
 }
 
+// Whether the moves end at the door, and none of them is refused or flagged.
+pub spec fn leads(town: City, load: Pile, from: Pose, moves: [Direction], door: Spot) -> Bool {
+  move = moves.first() else return from.spot == door
+  can_move(town, load, from, move) and leads(town, load, from.after(move), moves[1..], door)
+}
+
+spec fn can_move(town: City, load: Pile, from: Pose, move: Direction) -> Bool {
+  handling.fits(load, town.at(from.spot.next(move)))
+    and not handling.overturns(load, town.at(from.spot), from.heading, move)
+}
+
+pub spec fn riding_time(heading: Direction, moves: [Direction]) -> Int {
+  claim result >= 0
+
+  move = moves.first() else return 0
+  move_time(heading, move) + riding_time(move, moves[1..])
+}
+
+spec fn move_time(heading: Direction, move: Direction) -> Int {
+  if right_of(right_of(move)) == heading { 6 } else { 2 }
+}
+
+// Whether each square between the first and the last is on the chart.
+pub spec fn stays_on(chart: Chart, from: Pose, moves: [Direction]) -> Bool {
+  if moves.size <= 1 { return true }
+  chart.has(from.after(moves[0]).spot) and stays_on(chart, from.after(moves[0]), moves[1..])
+}
+
 fn is_clear(town: City, load: Pile, from: Pose, move: Direction) -> Bool {
+  claim result == can_move(town, load, from, move)
+
   ahead = town.at(from.spot.next(move))
   handling.judge(load, town.at(from.spot), from.heading.turn_to(move), ahead) is :clear
 }
 
 fn minutes_for(heading: Direction, move: Direction) -> Int {
+  claim result == move_time(heading, move)
+
   schedule.per_square + if heading.turn_to(move) is :back { schedule.turning_back } else { 0 }
 }
 
@@ -59,7 +91,93 @@ fn Arrivals.at(self, pose: Pose) -> Arrival? {
 fn Arrivals.set(edit self, pose: Pose, arrival: Arrival) {
   require city.is_inside(pose.spot)
 
+  claim every other: Pose {
+    @at(other) == if other == pose { some(arrival) } else { (old self).at(other) }
+  }
+
   @slots[slot_of(pose)] = arrival
+}
+
+fn Arrivals.best_at(self, spot: Spot) -> Pose? {
+  claim if result is some(best) { best.spot == spot and @at(best) is not none }
+  claim every heading: Direction {
+    if @at(Pose { spot, heading }) is some(arrival) {
+      result is some(best) and is_reached_by(self, best, arrival.minutes)
+    }
+  }
+
+  var best: Pose? = none
+  for heading in Direction.all {
+    pose = Pose { spot, heading }
+    arrival = @at(pose) else continue
+    if best is not some(rival) or arrival.beats(@at(rival)) { best = pose }
+  }
+
+  best
+}
+
+spec fn is_reached_by(arrivals: Arrivals, pose: Pose, minutes: Int) -> Bool {
+  arrivals.at(pose) is some(arrival) and arrival.minutes <= minutes
+}
+
+// Whether no move from this pose would get anywhere sooner than has been found.
+spec fn is_settled(arrivals: Arrivals, town: City, load: Pile, pose: Pose) -> Bool {
+  here = arrivals.at(pose) else return true
+  every move: Direction {
+    if can_move(town, load, pose, move) {
+      is_reached_by(arrivals, pose.after(move), here.minutes + move_time(pose.heading, move))
+    }
+  }
+}
+
+// Whether what's been found for this pose is a start, or a move on from something else that has.
+spec fn is_founded(
+  arrivals: Arrivals,
+  town: City,
+  load: Pile,
+  from: Spot,
+  headings: [Direction],
+  pose: Pose,
+) -> Bool {
+  here = arrivals.at(pose) else return true
+  here.minutes >= 0 and match here.before {
+    none => pose.spot == from and headings.has(pose.heading)
+    some(heading) => {
+      before = Pose { spot: pose.spot.previous(pose.heading), heading }
+      can_move(town, load, before, pose.heading)
+        and is_reached_by(arrivals, before, here.minutes - move_time(heading, pose.heading))
+    }
+  }
+}
+
+// Once every pose is settled, no run of moves is quicker than what's been found.
+proof fn none_is_quicker(
+  arrivals: Arrivals,
+  town: City,
+  load: Pile,
+  from: Pose,
+  minutes: Int,
+  moves: [Direction],
+  door: Spot,
+) {
+  require every pose: Pose { is_settled(arrivals, town, load, pose) }
+  require is_reached_by(arrivals, from, minutes)
+
+  claim if leads(town, load, from, moves, door) {
+    any heading: Direction {
+      is_reached_by(
+        arrivals,
+        Pose { spot: door, heading },
+        minutes + riding_time(from.heading, moves),
+      )
+    }
+  }
+
+  if moves.first() is some(move) and can_move(town, load, from, move) {
+    prove is_settled(arrivals, town, load, from)
+    later = minutes + move_time(from.heading, move)
+    none_is_quicker(arrivals, town, load, from.after(move), later, moves[1..], door)
+  }
 }
 
 // The bike may start with any of the `headings`. Among ways that are equally quick, this returns
@@ -72,30 +190,104 @@ pub fn quickest(
   headings: [Direction],
   door: Spot,
 ) -> Way? {
-  arrivals = explore(town, chart, load, from, headings)
-  var best: Pose? = none
-  for heading in Direction.all {
-    end = Pose { spot: door, heading }
-    arrival = arrivals.at(end) else continue
-    if best is not some(rival) or arrival.beats(arrivals.at(rival)) { best = end }
+  claim if result is some(way) {
+    way.start.spot == from
+      and headings.has(way.start.heading)
+      and leads(town, load, way.start, way.moves, door)
+      and way.minutes == riding_time(way.start.heading, way.moves)
+      and way.is_mapped == stays_on(chart, way.start, way.moves)
   }
 
-  retrace(arrivals, chart, try best)
+  claim every heading in headings {
+    every moves: [Direction] {
+      if leads(town, load, Pose { spot: from, heading }, moves, door) {
+        result is some(way) and way.minutes <= riding_time(heading, moves)
+      }
+    }
+  }
+
+  arrivals = explore(town, chart, load, from, headings)
+  prove every heading in headings {
+    every moves: [Direction] {
+      if leads(town, load, Pose { spot: from, heading }, moves, door) {
+        any last: Direction {
+          is_reached_by(arrivals, Pose { spot: door, heading: last }, riding_time(heading, moves))
+        }
+      }
+    }
+  } by {
+    none_is_quicker(arrivals, town, load, Pose { spot: from, heading }, 0, moves, door)
+  }
+
+  // The way is built backward from its end.
+  end = try arrivals.best_at(door)
+  spec least = arrivals.at(end)?.minutes else 0
+  var way = Way { start: end, moves: [], minutes: 0, is_mapped: true }
+  while arrivals.at(way.start)?.before is some(heading) {
+    invariant leads(town, load, way.start, way.moves, door)
+    invariant way.minutes == riding_time(way.start.heading, way.moves)
+    invariant way.is_mapped == stays_on(chart, way.start, way.moves)
+    invariant is_reached_by(arrivals, way.start, least - way.minutes)
+
+    prove is_founded(arrivals, town, load, from, headings, way.start)
+    Pose { spot, heading: move } = way.start
+    way.is_mapped = way.is_mapped and (way.moves.is_empty() or chart.has(spot))
+    way.start = Pose { spot: spot.previous(move), heading }
+    way.moves.insert(0, move)
+    way.minutes += minutes_for(heading, move)
+  }
+
+  prove is_founded(arrivals, town, load, from, headings, way.start)
+  way
 }
 
 // A pose is looked at again whenever a better way to it turns up.
 fn explore(town: City, chart: Chart, load: Pile, from: Spot, headings: [Direction]) -> Arrivals {
+  claim every heading in headings { is_reached_by(result, Pose { spot: from, heading }, 0) }
+  claim every pose: Pose { is_settled(result, town, load, pose) }
+  claim every pose: Pose { is_founded(result, town, load, from, headings, pose) }
+
   var arrivals = Arrivals { slots: List.filled(poses, none) }, pending = Deque<Pose>()
-  for heading in headings {
+  for done, heading in headings {
+    invariant every each in headings[..done] {
+      is_reached_by(arrivals, Pose { spot: from, heading: each }, 0)
+    }
+
+    invariant every each: Pose { arrivals.at(each) is none or pending.has(each) }
+    invariant every each: Pose { is_founded(arrivals, town, load, from, headings, each) }
+
     start = Pose { spot: from, heading }
     arrivals.set(start, Arrival { minutes: 0, unmapped: 0, before: none })
     pending.push_back(start)
   }
 
   while pending.pop_front() is some(pose) {
+    invariant every each in headings {
+      is_reached_by(arrivals, Pose { spot: from, heading: each }, 0)
+    }
+
+    invariant every each: Pose { is_settled(arrivals, town, load, each) or pending.has(each) }
+    invariant every each: Pose { is_founded(arrivals, town, load, from, headings, each) }
+
     here = arrivals.at(pose) else panic("a pending pose has been reached")
     unmapped = here.unmapped + Int(not chart.has(pose.spot))
-    for move in Direction.all {
+    for done, move in Direction.all {
+      invariant every each in headings {
+        is_reached_by(arrivals, Pose { spot: from, heading: each }, 0)
+      }
+
+      invariant every each: Pose {
+        each == pose or is_settled(arrivals, town, load, each) or pending.has(each)
+      }
+
+      invariant every each: Pose { is_founded(arrivals, town, load, from, headings, each) }
+      invariant arrivals.at(pose) == here
+      invariant every each in Direction.all[..done] {
+        if can_move(town, load, pose, each) {
+          is_reached_by(arrivals, pose.after(each), here.minutes + move_time(pose.heading, each))
+        }
+      }
+
       next = pose.after(move)
       minutes = here.minutes + minutes_for(pose.heading, move)
       arrival = Arrival { minutes, unmapped, before: pose.heading }
@@ -107,18 +299,4 @@ fn explore(town: City, chart: Chart, load: Pile, from: Spot, headings: [Directio
   }
 
   arrivals
-}
-
-// Builds the way backward from its end.
-fn retrace(arrivals: Arrivals, chart: Chart, end: Pose) -> Way {
-  var way = Way { start: end, moves: [], minutes: 0, is_mapped: true }
-  while arrivals.at(way.start)?.before is some(heading) {
-    Pose { spot, heading: move } = way.start
-    way.is_mapped = way.is_mapped and (way.moves.is_empty() or chart.has(spot))
-    way.start = Pose { spot: spot.previous(move), heading }
-    way.moves.insert(0, move)
-    way.minutes += minutes_for(heading, move)
-  }
-
-  way
 }
