@@ -32,16 +32,20 @@ fn Chart.add_with_neighbors(edit self, center: Spot) {
 // The best that the city could turn out to be: all that's unmapped is open road with room to turn
 // wide, except on the map's edge.
 pub fn Chart.best_case(self, town: City) -> City {
-  var hoped = City.new()
-  for spot in city.spots() {
-    if @has(spot) {
-      hoped.set(spot, town.at(spot))
-    } else if city.is_within_edge(spot) {
-      hoped.set(spot, :avenue)
-    }
+  claim every spot: Spot {
+    result.at(spot)
+      == if @has(spot) {
+        town.at(spot)
+      } else if 1 <= spot.x <= 23 and 1 <= spot.y <= 13 {
+        :avenue
+      } else {
+        :building
+      }
   }
 
-  hoped
+  City.of(spot => {
+    if @has(spot) { town.at(spot) } else if city.is_within_edge(spot) { :avenue } else { :building }
+  })
 }
 
 pub fn Chart.percent_mapped(self, town: City) -> Int {

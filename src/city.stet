@@ -19,6 +19,10 @@ pub fn City.new() -> City {
   City { squares: List.filled(columns * rows, Terrain.building) }
 }
 
+pub fn City.of(terrain_at: fn(Spot) -> Terrain) -> City {
+  City { squares: spots().map(terrain_at) }
+}
+
 pub fn is_inside(spot: Spot) -> Bool { 0 <= spot.x < columns and 0 <= spot.y < rows }
 
 // No city has a road on the outermost squares of the map.

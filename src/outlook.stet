@@ -2,12 +2,12 @@
 import ./chart { Chart }
 import ./city { City }
 import ./day { Day }
-import ./grid { Direction }
+import ./grid { Direction, Spot }
 import ./handling
 import ./job { Job }
 import ./pile { Pile }
 import ./schedule
-import ./ways { Pose, Way }
+import ./ways { Pose, Way, leads, riding_time }
 
 // When a job would be delivered if the rider went for it now.
 pub type Forecast = at(minute: Int, is_mapped: Bool) | no_way
@@ -40,14 +40,23 @@ fn Outlook.covers(self, job: Job) -> Bool {
     and (@offers.has(job) or @load.jobs().has(job))
 }
 
-// The way to the job's next door: its own while it waits, and then its address.
+// A job's own door while it waits, and then its address.
+fn Outlook.next_door(self, job: Job) -> Spot {
+  if @load.jobs().has(job) { job.to } else { job.from }
+}
+
 pub fn Outlook.way_for(self, job: Job) -> Way? {
+  claim if @covers(job) {
+    ways.is_unbeaten(result, @hoped, @load, @bike, @next_door(job))
+  }
+
   if not @covers(job) { return none }
-  door = if @load.jobs().has(job) { job.to } else { job.from }
-  ways.quickest(@hoped, @chart, @load, @bike.spot, [@bike.heading], door)
+  ways.quickest(@hoped, @chart, @load, @bike.spot, [@bike.heading], @next_door(job))
 }
 
 pub fn Outlook.forecast(self, job: Job) -> Forecast? {
+  claim (result is none) == not @covers(job)
+
   if not @covers(job) { return none }
   way = @way_for(job) else return :no_way
   arrival = @clock + way.minutes
@@ -55,8 +64,131 @@ pub fn Outlook.forecast(self, job: Job) -> Forecast? {
     return :at(arrival + schedule.per_item_lifted * @load.burying(index).size, way.is_mapped)
   }
 
-  var alone = Pile.new()
-  alone.strap(job, :top)
-  onward = ways.quickest(@hoped, @chart, alone, job.from, Direction.all, job.to) else return :no_way
+  onward = @way_on(job) else return :no_way
   :at(arrival + onward.minutes, way.is_mapped and onward.is_mapped)
+}
+
+// The way from a waiting job's door to its address, setting off in any direction.
+fn Outlook.way_on(self, job: Job) -> Way? {
+  claim every heading: Direction {
+    ways.is_unbeaten(result, @hoped, alone_on_top(job), Pose { spot: job.from, heading }, job.to)
+  }
+
+  ways.quickest(@hoped, @chart, alone_on_top(job), job.from, Direction.all, job.to)
+}
+
+fn alone_on_top(job: Job) -> Pile {
+  claim result.items is [item] and item.job == job and item.side is :top
+
+  var load = Pile.new()
+  load.strap(job, :top)
+  load
+}
+
+// A proof's lists can be longer than any that code could hold, which is what `every` ranges over.
+const longest_list = 1 << 48
+
+spec fn bike_in(today: Day) -> Pose { Pose { spot: today.spot, heading: today.heading } }
+
+spec fn has_no_road_on_edge(town: City) -> Bool {
+  every spot: Spot {
+    if town.at(spot).is_road() { 1 <= spot.x <= 23 and 1 <= spot.y <= 13 }
+  }
+}
+
+// **True times.** A time without a question mark is that of a way in the real city, plus digging.
+pub proof fn mapped_times_are_exact(today: Day, load: Pile, job: Job) {
+  require today.chart.has(today.spot), today.city.at(job.to) is :avenue | :lane
+
+  spec prospects = Outlook.new(today, load)
+  claim if load.jobs().find(job) is some(index)
+      and prospects.forecast(job) is some(:at(minute, true)) {
+    prospects.way_for(job) is some(way)
+      and way.is_mapped
+      and leads(today.city, load, bike_in(today), way.moves, job.to)
+      and minute
+        == today.clock + riding_time(today.heading, way.moves) + 10 * load.burying(index).size
+  }
+
+  if prospects.way_for(job) is some(way) {
+    ways.leads_in_charted(
+      prospects.hoped, today.city, today.chart, load, way.start, way.moves, job.to,
+    )
+  }
+}
+
+// **True times.** If any moves really take the load to an address, its row has a time, and they
+// don't beat it.
+pub proof fn deliveries_cant_be_beaten(today: Day, load: Pile, job: Job, moves: [Direction]) {
+  require has_no_road_on_edge(today.city), handling.fits(load, today.city.at(today.spot))
+  require leads(today.city, load, bike_in(today), moves, job.to), moves.size <= longest_list
+
+  spec prospects = Outlook.new(today, load)
+  claim if load.jobs().find(job) is some(index) and prospects.forecast(job) returns shown {
+    shown is some(:at(minute, _))
+      and minute <= today.clock + riding_time(today.heading, moves) + 10 * load.burying(index).size
+  }
+
+  hopes_for_the_best(today, load)
+  ways.leads_in_more_open(today.city, prospects.hoped, load, bike_in(today), moves, job.to)
+  prove if load.jobs().has(job) { prospects.covers(job) and prospects.next_door(job) == job.to }
+  if load.jobs().has(job) and prospects.way_for(job) returns found {
+    prove ways.is_unbeaten(found, prospects.hoped, load, bike_in(today), job.to)
+    prove found is some(way) and way.minutes <= riding_time(today.heading, moves)
+  }
+}
+
+// **True times.** The same goes for a waiting job, however the bike is facing when it sets off with
+// that cargo alone on top.
+pub proof fn pickups_cant_be_beaten(
+  today: Day,
+  load: Pile,
+  job: Job,
+  there: [Direction],
+  heading: Direction,
+  onward: [Direction],
+) {
+  require has_no_road_on_edge(today.city), handling.fits(load, today.city.at(today.spot))
+  require today.offers.has(job), not load.jobs().has(job), today.city.at(job.from).is_road()
+  require there.size <= longest_list, onward.size <= longest_list
+  require leads(today.city, load, bike_in(today), there, job.from)
+  require leads(today.city, alone_on_top(job), Pose { spot: job.from, heading }, onward, job.to)
+
+  spec prospects = Outlook.new(today, load)
+  claim if prospects.forecast(job) returns shown {
+    shown is some(:at(minute, _))
+      and minute <= today.clock + riding_time(today.heading, there) + riding_time(heading, onward)
+  }
+
+  spec door = Pose { spot: job.from, heading }
+  hopes_for_the_best(today, load)
+  ways.leads_in_more_open(today.city, prospects.hoped, load, bike_in(today), there, job.from)
+  ways.leads_in_more_open(today.city, prospects.hoped, alone_on_top(job), door, onward, job.to)
+  prove prospects.covers(job) and prospects.next_door(job) == job.from
+  if prospects.way_for(job) returns found {
+    prove ways.is_unbeaten(found, prospects.hoped, load, bike_in(today), job.from)
+    prove found is some(way) and way.minutes <= riding_time(today.heading, there)
+  }
+
+  if prospects.way_on(job) returns found {
+    prove ways.is_unbeaten(found, prospects.hoped, alone_on_top(job), door, job.to)
+    prove found is some(way) and way.minutes <= riding_time(heading, onward)
+  }
+}
+
+proof fn hopes_for_the_best(today: Day, load: Pile) {
+  require has_no_road_on_edge(today.city)
+
+  claim ways.is_as_open(Outlook.new(today, load).hoped, today.city)
+}
+
+// **No peeking.** Two days that differ only under the fog have the same outlook.
+pub proof fn fog_hides_all(one: Day, other: Day, load: Pile) {
+  require identical(one.chart, other.chart), bike_in(one) == bike_in(other)
+  require one.clock == other.clock, one.offers == other.offers
+  require every spot: Spot {
+    if one.chart.has(spot) { one.city.at(spot) == other.city.at(spot) }
+  }
+
+  claim identical(Outlook.new(one, load), Outlook.new(other, load))
 }

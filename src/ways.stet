@@ -53,6 +53,15 @@ pub spec fn stays_on(chart: Chart, from: Pose, moves: [Direction]) -> Bool {
   chart.has(from.after(moves[0]).spot) and stays_on(chart, from.after(moves[0]), moves[1..])
 }
 
+// Whether any moves that lead to the door take at least as long as the way that was found.
+pub spec fn is_unbeaten(found: Way?, town: City, load: Pile, from: Pose, door: Spot) -> Bool {
+  every moves: [Direction] {
+    if leads(town, load, from, moves, door) {
+      found is some(way) and way.minutes <= riding_time(from.heading, moves)
+    }
+  }
+}
+
 fn is_clear(town: City, load: Pile, from: Pose, move: Direction) -> Bool {
   claim result == can_move(town, load, from, move)
 
@@ -199,11 +208,7 @@ pub fn quickest(
   }
 
   claim every heading in headings {
-    every moves: [Direction] {
-      if leads(town, load, Pose { spot: from, heading }, moves, door) {
-        result is some(way) and way.minutes <= riding_time(heading, moves)
-      }
-    }
+    is_unbeaten(result, town, load, Pose { spot: from, heading }, door)
   }
 
   arrivals = explore(town, chart, load, from, headings)
@@ -299,4 +304,58 @@ fn explore(town: City, chart: Chart, load: Pile, from: Spot, headings: [Directio
   }
 
   arrivals
+}
+
+// Whether each square of `other` is the same as in `town`, or is no road in `town`, or is open
+// road.
+pub spec fn is_as_open(other: City, town: City) -> Bool {
+  every spot: Spot {
+    other.at(spot) == town.at(spot) or other.at(spot) is :avenue or not town.at(spot).is_road()
+  }
+}
+
+// A way in one city is a way in any that's as open.
+pub proof fn leads_in_more_open(
+  town: City,
+  other: City,
+  load: Pile,
+  from: Pose,
+  moves: [Direction],
+  door: Spot,
+) {
+  require is_as_open(other, town), town.at(from.spot).is_road()
+
+  claim if leads(town, load, from, moves, door) { leads(other, load, from, moves, door) }
+
+  if moves.first() is some(move) and can_move(town, load, from, move) {
+    leads_in_more_open(town, other, load, from.after(move), moves[1..], door)
+  }
+}
+
+// A way that stays on the chart is a way in any city that agrees with the chart, and has an open
+// road at the door.
+pub proof fn leads_in_charted(
+  town: City,
+  other: City,
+  chart: Chart,
+  load: Pile,
+  from: Pose,
+  moves: [Direction],
+  door: Spot,
+) {
+  require every spot: Spot {
+    if chart.has(spot) { other.at(spot) == town.at(spot) }
+  }
+
+  require other.at(door) is :avenue | :lane, moves.is_empty() or chart.has(from.spot)
+
+  claim if leads(town, load, from, moves, door) and stays_on(chart, from, moves) {
+    leads(other, load, from, moves, door)
+  }
+
+  if moves.size > 1
+      and can_move(town, load, from, moves[0])
+      and chart.has(from.after(moves[0]).spot) {
+    leads_in_charted(town, other, chart, load, from.after(moves[0]), moves[1..], door)
+  }
 }
