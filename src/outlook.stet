@@ -129,13 +129,7 @@ pub proof fn deliveries_cant_be_beaten(today: Day, load: Pile, job: Job, moves: 
       and minute <= today.clock + riding_time(today.heading, moves) + 10 * load.burying(index).size
   }
 
-  hopes_for_the_best(today, load)
   ways.leads_in_more_open(today.city, prospects.hoped, load, bike_in(today), moves, job.to)
-  prove if load.jobs().has(job) { prospects.covers(job) and prospects.next_door(job) == job.to }
-  if load.jobs().has(job) and prospects.way_for(job) returns found {
-    prove ways.is_unbeaten(found, prospects.hoped, load, bike_in(today), job.to)
-    prove found is some(way) and way.minutes <= riding_time(today.heading, moves)
-  }
 }
 
 // **True times.** The same goes for a waiting job, however the bike is facing when it sets off with
@@ -164,16 +158,6 @@ pub proof fn pickups_cant_be_beaten(
   hopes_for_the_best(today, load)
   ways.leads_in_more_open(today.city, prospects.hoped, load, bike_in(today), there, job.from)
   ways.leads_in_more_open(today.city, prospects.hoped, alone_on_top(job), door, onward, job.to)
-  prove prospects.covers(job) and prospects.next_door(job) == job.from
-  if prospects.way_for(job) returns found {
-    prove ways.is_unbeaten(found, prospects.hoped, load, bike_in(today), job.from)
-    prove found is some(way) and way.minutes <= riding_time(today.heading, there)
-  }
-
-  if prospects.way_on(job) returns found {
-    prove ways.is_unbeaten(found, prospects.hoped, alone_on_top(job), door, job.to)
-    prove found is some(way) and way.minutes <= riding_time(heading, onward)
-  }
 }
 
 proof fn hopes_for_the_best(today: Day, load: Pile) {

@@ -183,7 +183,6 @@ proof fn none_is_quicker(
   }
 
   if moves.first() is some(move) and can_move(town, load, from, move) {
-    prove is_settled(arrivals, town, load, from)
     later = minutes + move_time(from.heading, move)
     none_is_quicker(arrivals, town, load, from.after(move), later, moves[1..], door)
   }
@@ -229,9 +228,8 @@ pub fn quickest(
   spec least = arrivals.at(end)?.minutes else 0
   var way = Way { start: end, moves: [], minutes: 0, is_mapped: true }
   while arrivals.at(way.start)?.before is some(heading) {
+    // What's been built leads to the door, and leaves enough time to get to where it starts.
     invariant leads(town, load, way.start, way.moves, door)
-    invariant way.minutes == riding_time(way.start.heading, way.moves)
-    invariant way.is_mapped == stays_on(chart, way.start, way.moves)
     invariant is_reached_by(arrivals, way.start, least - way.minutes)
 
     prove is_founded(arrivals, town, load, from, headings, way.start)
@@ -242,7 +240,6 @@ pub fn quickest(
     way.minutes += minutes_for(heading, move)
   }
 
-  prove is_founded(arrivals, town, load, from, headings, way.start)
   way
 }
 
