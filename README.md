@@ -34,12 +34,18 @@ It needs a UTF-8 terminal of at least 80 by 24, and opens on a page that explain
 - **Losing cargo.** A job is lost only if nobody picked it up by its deadline, or at a yes to a question about it. A yes to leaving an item loses only that one, and a spill breaks just the eggs, cake, mirror and television. Cargo that's left goes back on offer just when it's at its own door, up to and including the minute that it's due.
 - **Quitting.** At any time of day, the results included, the quit command only asks, and the game quits just at a yes to that question. The help can't cover it. Asking and answering leave the map, the fares and the day as they were. At the results, commands for riding or packing do nothing, and a yes with no question or help up starts the next day. Ctrl-C, a signal, and q in a window that's too small go around the question.
 - **Fair work.** When a job is phoned in, there's a way for an empty bike from the rider to the cargo, and a way on that fits the cargo on top. Riding them, with one turn back before each, ends by the deadline and before 18:00.
+- **True times.** For cargo aboard, a time without a question mark is that of a way that the real city neither refuses nor flags, plus the digging. No run of moves with that load beats a job's time, or gets through where there's said to be no way. For a waiting job, that includes the ride on with its cargo alone on top. This supposes that the map's edge is never road, that doors are on open road and that the bike's own square is mapped, which are only tested.
+- **No peeking.** All that ways and times are worked out from is the same for two cities that differ only under the fog.
+- **Riding with g.** g rides only when the followed way is mapped and no question or page is up, and otherwise leaves the day alone. Unless the job or the day ends first, it takes just that way's minutes. It never changes the load, the fares or the count of spills. Following a job takes no time.
 
 The proofs stop at the game's state, and say nothing of what's drawn. They cover calls that return, and don't rule out a panic. They take the cargo's sizes and weights, and what it means to hang from something, as given.
 
 ## What's only tested
 - That the screen shows the warnings, questions, signs, costs and score, and that each day's total is printed on the way out. In generated cities, the flags and the quoted costs are compared with what then happens.
 - That the warning and the crash name just what a spill breaks, that each side names just the jobs that it would bury, and that the board says what each job is under. These are compared with what then happens, for every mix of fragile cargo and for generated loads. The counts at the results are tested too.
+- That the board shows each job's time, in red if it's late, and the map and the list of moves the followed way. In generated cities, the times are compared with a slow model, with the real city and with the delivery that follows, and the screen with that of a city that differs under the fog. The model also checks that a mapped way comes first among equals.
+- That g leaves the day just as the same arrows would, ends at the door, and stops early only when its job is withdrawn or the day ends.
+- Which job Tab follows, and that it's no longer followed once it has ended.
 - That the program ends when the game has quit, and at no other key but Ctrl-C, or q in a window that's too small. Every key is tried while riding and packing, at each question, on the help page and at the results.
 - That the other keys give the right commands, and that y doesn't count with a modifier, in a paste or in a window that's too small.
 - Which square lies in each direction, and which side the arrows choose for an item. The proofs rely on both.
@@ -48,4 +54,4 @@ The proofs stop at the game's state, and say nothing of what's drawn. They cover
 - That an empty bike can reach every road, and that a rider can always get home by leaving cargo behind, unless the day ends first. These are tried in generated cities.
 - That combining jobs pays. Over cities 0 to 7, a robot that weighs fares against time earns at least a quarter more with up to three jobs aboard than with one, and a robot that heads for the nearest door a fifth more. Both know the whole map.
 
-That an action suits the moment, such as riding only when nothing is on the ground, is checked at run time.
+That an action suits the moment, such as riding only when nothing is on the ground, is checked at run time. So is each of g's moves being clear.
