@@ -36,7 +36,7 @@ It needs a UTF-8 terminal of at least 80 by 24, and opens on a page that explain
 - **Fair work.** When a job is phoned in, there's a way for an empty bike from the rider to the cargo, and a way on that fits the cargo on top. Riding them, with one turn back before each, ends by the deadline and before 18:00.
 - **True times.** For cargo aboard, a time without a question mark is that of a way that the real city neither refuses nor flags, plus the digging. No run of moves with that load beats a job's time, or gets through where there's said to be no way. For a waiting job, that includes the ride on with its cargo alone on top. This supposes that the map's edge is never road, that doors are on open road and that the bike's own square is mapped, which are only tested.
 - **No peeking.** All that ways and times are worked out from is the same for two cities that differ only under the fog.
-- **Riding with g.** g rides only when the followed way is mapped and no question or page is up, and otherwise leaves the day alone. Unless the job or the day ends first, it takes just that way's minutes. It never changes the load, the fares or the count of spills. Following a job takes no time.
+- **Riding with g.** g rides only when the followed way is mapped and no question or page is up, and otherwise leaves the day alone. If the job is still followed afterward and the day isn't over, it has taken just that way's minutes. It never changes the load, the fares or the count of spills. Following a job takes no time.
 
 The proofs stop at the game's state, and say nothing of what's drawn. They cover calls that return, and don't rule out a panic. They take the cargo's sizes and weights, and what it means to hang from something, as given.
 
