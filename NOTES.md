@@ -49,4 +49,5 @@ None.
 - g rides that way if it's wholly mapped, and doesn't pick up or deliver. It stops early only when that job is withdrawn or the day ends. If it can't ride, it says why. It does nothing while packing or at the results, and closes the help as other keys do.
 - After g, the screen names the last job that was withdrawn on the way. Of several that go on one move, it names the followed one.
 - Looking and following take no time.
+- The board calls the gas bottle, the potted palm and the television "gas", "palm" and "telly". Messages and receipts give their full names.
 - The game is paused while the window is smaller than 80 by 24.
