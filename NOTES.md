@@ -9,12 +9,14 @@ None.
 3. **No surprise spills.** My bike never tips unless I was warned about that very move and said yes.
 4. **Corners.** A lopsided load can turn tightly one way, and only one.
 5. **Fares.** I'm paid once for a job, at its address, and cargo never vanishes or doubles while I shift it about.
-6. **Fair work.** Every job could be done on time by itself when it's phoned in, and no load can trap me for good.
+6. **Fair work.** Every job could be done on time by itself when it's phoned in, bridges and all, and no load can trap me for good.
 7. **True warnings.** What the screen says that a spill would break, or a side would bury, is just what it then does.
 8. **Quitting.** At any time of day, the game quits only when I've said yes to a question about quitting. Ctrl-C, a signal, and q in a window that's too small are the only exceptions. Turning that question down changes nothing: my map, my fares and the day are as they were.
 9. **True times.** For cargo aboard, a time without a question mark is exact: riding that way is never refused or flagged, and delivers at just that minute, if the day lasts. In the real city, that load can't beat a time that's shown, or get through where it says `no way`.
 10. **No peeking.** What's really under the fog makes no difference to any time, any drawn way, or whether g will ride.
 11. **The same ride.** g leaves the clock, the map, the load and the jobs just as the same arrows would.
+12. **Bridges.** Each ride onto a bridge costs just 8 more minutes, by an arrow or by g, and no other move costs more for it.
+13. **No surprise queues.** The list of moves tells me a bridge's cost before I pay it.
 
 ## Other rules
 - An item at a side hangs level with whatever sticks out furthest there, and rests on that alone. One on top is lowered over the middle of the bike, and rests on all that it touches.
@@ -24,6 +26,8 @@ None.
 - A lopsided load turns toward its heavy side.
 - Every corner is tight except on an avenue or in a market. What counts is the square that the bike turns in.
 - Turning back takes 4 more minutes, and is safe for a lopsided load. Strapping on, handing over and a refused move take no time.
+- A bridge is any road square in the canal's column. It admits what any open road does, and has room to turn wide only where the avenue crosses. Its 8 minutes come on top of turning back, and aren't part of a spill.
+- In the list of moves, a clear move onto a bridge names the bridge and all its extra minutes, in place of the turn.
 - A move that's flagged as tipping the bike may still be made, after a yes.
 - Only y agrees to a question. Any other key that the game uses turns it down, and at a warning about a move, an arrow also steers.
 - While packing, n does the same as Esc. Alt with any key does nothing, and a key within 50 ms of Esc counts as that.
@@ -33,6 +37,7 @@ None.
 - A spill takes 20 minutes, and 10 for each item. The bike stays in its square, facing the way that it tried to go. The eggs, cake, mirror and television break, and those jobs are lost. A spill that ends the day goes straight to the results, which count those jobs but don't name them.
 - An item that's left at its own door, up to and including the minute that it's due, goes back on offer. Otherwise leaving it loses the job, after a question, and there's no fine.
 - There are up to six jobs at once, never two with the same cargo or address. Each morning has a sofa. Addresses show on the map before their streets do.
+- Fares and deadlines go by the fewest squares, and allow nothing for bridges. The exception is a deadline that the bridges would put out of reach, which moves just far enough. A job isn't phoned in if its bridges would take it past 17:59.
 - A job that isn't picked up by its deadline is withdrawn. A hopeless one stays on the board until then, since withdrawing it sooner would give away streets that the rider hasn't seen.
 - Lateness is judged after the digging, and half a fare is rounded down.
 - The day ends at 18:00, or sooner if no job is open and the next cargo to be phoned in couldn't be delivered by then. A delivery that was begun before then is paid, and cargo that's still aboard isn't.
@@ -40,12 +45,12 @@ None.
 - At the results, Esc and n do nothing, and y starts the next day unless a question is up. q asks below the results, and closes the help first if that's open. A yes then quits without starting another day.
 - "Still with you" at the results counts cargo on the ground as well as on the bike.
 - The next day has the same city and keeps the map. Nothing is saved between runs, and each day's fares are printed on the way out.
-- A way is a run of moves, from the bike's square and heading, that the load can make with no refusal and no warning. Unmapped squares count as open road with room to turn wide, except on the map's edge, which is never road. A door at either end counts as mapped.
+- A way is a run of moves, from the bike's square and heading, that the load can make with no refusal and no warning. Unmapped squares count as open road with room to turn wide, except on the map's edge, which is never road. Once any of the canal's water is mapped, those in its column also count as bridges. A door at either end counts as mapped.
 - The game uses the quickest way, and among equals the one with the fewest unmapped squares.
 - The time for cargo aboard is the way to its address, plus the digging. For a waiting job it's the way to its door with the present load, plus the way on with that cargo alone on top, setting off in any direction. It has a `?` unless all of that is mapped, and can pass 18:00.
 - While packing, ways and times are for the load with the chosen side. Other cargo on the ground has none, and nor does any job if that side would be refused.
 - Tab follows the next open job by letter, and after the last, none. A job is followed until it's delivered, lost or withdrawn, so also when it's picked up, lifted off or handed back. Each day starts with none.
-- The followed job's way leads to its `+` while it waits, and then to its address. Its drawing hides no sign, door, `!!` or fog. A square that it crosses twice shows the earlier move.
+- The followed job's way leads to its `+` while it waits, and then to its address. Its drawing hides no sign, bridge, door, `!!` or fog. A square that it crosses twice shows the earlier move.
 - g rides that way if it's wholly mapped, and doesn't pick up or deliver. It stops early only when that job is withdrawn or the day ends. If it can't ride, it says why. It does nothing while packing or at the results, and closes the help as other keys do.
 - After g, the screen names the last job that was withdrawn on the way. Of several that go on one move, it names the followed one.
 - Looking and following take no time.
