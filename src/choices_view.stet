@@ -36,7 +36,7 @@ table turn_text(turn: Turn) -> Text {
 // `first_move` is how the followed job's way begins.
 pub fn draw_moves(today: Day, first_move: Direction? = none) -> Frame {
   var frame = Frame.new((load_view.width, height))
-  place = if today.city.at(today.spot) is :avenue {
+  place = if today.city.at(today.spot).has_room_to_turn() {
     "Room to turn wide"
   } else {
     "Corners are tight here"

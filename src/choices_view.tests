@@ -30,3 +30,8 @@ test "an avenue is shown to have room for the turn that would tip the bike in a 
   rows = rows_of(draw_moves(day_with([":."], [(:hens, :left)])))
   expect rows[0] == "Room to turn wide" and rows[2] == "→ turn right"
 }
+
+test "a bridge has room to turn only where the avenue crosses" {
+  (line, place) = each(("%.", "Room to turn wide"), ("=.", "Corners are tight here"))
+  expect rows_of(draw_moves(day_with([line], [])))[0] == place
+}

@@ -8,9 +8,18 @@ pub const rows = 15
 // A width or a height, in the units that the signs use. Each is one digit on the map.
 pub type Gauge = Int where 1 <= it <= 9
 
-pub type Terrain = building | canal | avenue | lane | alley(width: Gauge) | arch(height: Gauge)
+pub type Terrain =
+  | building
+  | canal
+  | avenue
+  | lane
+  | alley(width: Gauge)
+  | arch(height: Gauge)
+  | bridge(is_avenue: Bool)
 
 pub fn Terrain.is_road(self) -> Bool { self is not :building | :canal }
+
+pub fn Terrain.has_room_to_turn(self) -> Bool { self is :avenue | :bridge(true) }
 
 pub type City { squares: List<Terrain> } where squares.size == columns * rows
 

@@ -51,7 +51,7 @@ spec fn are_neighbors(one: Spot, other: Spot) -> Bool {
 spec fn admits(terrain: Terrain, width: Int, height: Int) -> Bool {
   width <= 9 and height <= 9 and match terrain {
     :building | :canal => false
-    :avenue | :lane => true
+    :avenue | :lane | :bridge(_) => true
     :alley(gap) => width <= gap
     :arch(headroom) => height <= headroom
   }

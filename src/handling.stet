@@ -22,7 +22,7 @@ pub type Verdict = clear | blocked(Obstacle) | tips
 pub spec fn fits(load: Pile, terrain: Terrain) -> Bool {
   match terrain {
     :building | :canal => false
-    :avenue | :lane => passes_through(load, 9, 9)
+    :avenue | :lane | :bridge(_) => passes_through(load, 9, 9)
     :alley(gap) => passes_through(load, gap, 9)
     :arch(headroom) => passes_through(load, 9, headroom)
   }
@@ -42,7 +42,7 @@ pub spec fn overturns(load: Pile, here: Terrain, heading: Direction, move: Direc
   lean = pile.moment(load.items)
   turns_right = move == right_of(heading)
   turns_left = heading == right_of(move)
-  is_tight = here is not :avenue
+  is_tight = here is not :avenue | :bridge(true)
   lean.abs() > 24 or (is_tight and ((lean < -6 and turns_right) or (lean > 6 and turns_left)))
 }
 
@@ -52,7 +52,7 @@ pub fn obstacle(load: Pile, terrain: Terrain) -> Obstacle? {
 
   (gap, headroom) = match terrain {
     :building | :canal => return :no_road
-    :avenue | :lane => (open_road, open_road)
+    :avenue | :lane | :bridge(_) => (open_road, open_road)
     :alley(width) => (width, open_road)
     :arch(height) => (open_road, height)
   }
@@ -70,12 +70,12 @@ pub fn balance(lean: Int) -> Balance {
 
 // An avenue has room to swing wide, and every other corner is tight. To turn back, the rider walks
 // the bike around whichever way suits the load.
-table would_tip(balance: Balance, turn: Turn, here: Terrain) -> Bool {
-  :toppling    | _      | _       => true
-  _            | _      | :avenue => false
-  :leans_left  | :right | _       => true
-  :leans_right | :left  | _       => true
-  _            | _      | _       => false
+table would_tip(balance: Balance, turn: Turn, has_room: Bool) -> Bool {
+  :toppling    | _      | _    => true
+  _            | _      | true => false
+  :leans_left  | :right | _    => true
+  :leans_right | :left  | _    => true
+  _            | _      | _    => false
 }
 
 // The turn is made `here`, before the bike enters the square `ahead`.
@@ -84,12 +84,12 @@ pub fn judge(load: Pile, here: Terrain, turn: Turn, ahead: Terrain) -> Verdict {
   claim (result is :blocked(_)) == not fits(load, ahead)
 
   if obstacle(load, ahead) is some(found) { return :blocked(found) }
-  if would_tip(balance(load.lean()), turn, here) { :tips } else { :clear }
+  if would_tip(balance(load.lean()), turn, here.has_room_to_turn()) { :tips } else { :clear }
 }
 
 // **Corners.** A lopsided load turns tightly toward its heavy side, and only that way.
 pub proof fn lopsided_loads_turn_one_way(load: Pile, here: Terrain, ahead: Terrain) {
-  require fits(load, ahead), here is not :avenue, 6 < load.lean().abs() <= 24
+  require fits(load, ahead), here is not :avenue | :bridge(true), 6 < load.lean().abs() <= 24
 
   claim judge(load, here, :left, ahead) == if load.lean() < 0 { :clear } else { :tips }
   claim judge(load, here, :right, ahead) == if load.lean() > 0 { :clear } else { :tips }
@@ -100,7 +100,7 @@ pub proof fn lopsided_loads_turn_one_way(load: Pile, here: Terrain, ahead: Terra
 pub proof fn only_corners_tip(load: Pile, here: Terrain, turn: Turn, ahead: Terrain) {
   require fits(load, ahead), load.lean().abs() <= 24
 
-  claim if load.lean().abs() <= 6 or turn is :straight | :back or here is :avenue {
+  claim if load.lean().abs() <= 6 or turn is :straight | :back or here is :avenue | :bridge(true) {
     judge(load, here, turn, ahead) == :clear
   }
 }

@@ -36,6 +36,16 @@ test "hens on the left can't turn right in a lane, but can on an avenue" {
   expect judge(hens, :avenue, :right, :lane) == :clear
 }
 
+test "a bridge takes the same loads and turns as the road that it carries" (
+  straps: [(Cargo, Side); 3],
+  turn: Turn,
+) {
+  load = pile_of(straps)
+  (bridge, road) = each((Terrain.bridge(false), Terrain.lane), (:bridge(true), :avenue))
+  expect judge(load, :lane, turn, bridge) == judge(load, :lane, turn, road)
+  expect judge(load, bridge, turn, :lane) == judge(load, road, turn, :lane)
+}
+
 test "a fridge at the side tips on any move, until something balances it" {
   turn = each(Turn.all)
   expect judge(pile_of([(:fridge, :left)]), :avenue, turn, :avenue) == :tips

@@ -56,7 +56,7 @@ pub fn draw(today: Day, load: Pile, way: Way? = none) -> Frame {
   frame
 }
 
-// Open road gets an arrow in its first cell. Signs and fog have to stay, so they're underlined.
+// Open road gets an arrow in its first cell. Signs, bridges and fog stay, and are underlined.
 fn draw_way(edit frame: Frame, today: Day, load: Pile, way: Way) {
   // Where the way doubles back, the earlier move is drawn last.
   for index, spot in reverse way.squares() {
@@ -86,6 +86,7 @@ fn terrain_mark(terrain: Terrain, spot: Spot, load: Pile) -> (Text, Style) {
   match terrain {
     :building => ("██", Style { color: :numbered(roof_color(spot)) })
     :canal => ("≈≈", Style { color: :numbered(117), background: :numbered(24) })
+    :bridge(_) => ("##", Style { color: :numbered(230), background: :numbered(24) })
     :avenue => ("··", palette.faint)
     :lane => ("  ", palette.plain)
     :alley(gap) => ("↔{gap}", sign_style(terrain, load))

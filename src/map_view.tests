@@ -53,3 +53,14 @@ test "a way that doubles back shows the earlier move, and leaves a warning showi
   _ = today.ride(:east)
   expect with_way_to(today, 1, 3).text().lines()[2].starts_with("██!!██")
 }
+
+test "a bridge shows once it's mapped, unless the bike or a warning covers it" {
+  expect top_row(day_with([".=.%..=."], [])).starts_with("/\\##  ##    ░░")
+  expect top_row(day_with(["=."], [])).starts_with("/\\  ")
+  expect top_row(day_with([".="], [(:hens, :left)])).starts_with("/\\!!")
+}
+
+test "a way underlines a bridge" {
+  frame = with_way_to(day_with([".=.%."], []), 4, 0)
+  expect frame.text().starts_with("/\\##→ ##+F") and underlined(frame) == "####+F"
+}

@@ -7,7 +7,8 @@ import ./job { Cargo, Job, Tag }
 import ./pile { Pile, Side }
 
 // `.` is a lane, `:` an avenue, a digit an alley of that width, and a letter an arch, with `a` for
-// a height of 1. The first character is at (0, 0), and everything else is buildings.
+// a height of 1. `~` is the canal, `=` a lane's bridge and `%` an avenue's. The first character is
+// at (0, 0), and everything else is buildings.
 pub fn city_from(lines: [Str]) -> City {
   var town = City.new()
   for y, line in lines {
@@ -21,6 +22,9 @@ fn terrain_for(mark: u8) -> Terrain {
   match mark {
     '.' => :lane
     ':' => :avenue
+    '~' => :canal
+    '=' => :bridge(false)
+    '%' => :bridge(true)
     '1'..='9' => :alley(mark - '0')
     'a'..='i' => :arch(mark - 'a' + 1)
     else => :building

@@ -30,7 +30,16 @@ pub fn lay_out(edit rng: Rng) -> City {
   }
 
   open_lanes(edit town, edit rng)
+  build_bridges(edit town, canal_x)
   town
+}
+
+// Every road in the canal's column is a bridge.
+fn build_bridges(edit town: City, canal_x: Int) {
+  for y in 0..rows {
+    spot = Spot { x: canal_x, y }
+    if town.at(spot).is_road() { town.set(spot, :bridge(town.at(spot) is :avenue)) }
+  }
 }
 
 fn has_room_for_market(corner: Spot, canal_x: Int) -> Bool {

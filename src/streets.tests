@@ -44,6 +44,15 @@ test "the map's edge is never road" (seed: u32) {
   expect edge.all(spot => not town.at(spot).is_road() and not city.is_within_edge(spot))
 }
 
+test "the canal runs from top to bottom, and just the roads in its column are bridges" (seed: u32) {
+  town = city_of(seed)
+  canal_x = if town.at(Spot { x: 6, y: 0 }) is :canal { 6 } else { 18 }
+  for spot in city.spots() {
+    expect (town.at(spot) is :canal | :bridge(_)) == (spot.x == canal_x)
+    expect (town.at(spot) is :bridge(true)) == (spot == Spot { x: canal_x, y: depot.y })
+  }
+}
+
 test "a seed always gives the same city, and another seed another" {
   expect city_of(1) == city_of(1) and city_of(1) != city_of(2)
 }
