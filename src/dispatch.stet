@@ -11,7 +11,7 @@ import ./schedule
 const shortest_trip = 14
 const longest_trip = 36
 
-// A job allows between these many minutes more than it would take by itself, until closing time.
+// A job allows between these many minutes more than its squares would take, until closing time.
 const least_slack = 90
 const most_slack = 200
 
@@ -25,22 +25,24 @@ const sofa_chance = 0.2
 pub data Situation { rider: Spot, now: Int, open: [Job], waiting: [Job] }
 
 // **Fair work.** There's a way for the empty bike to the cargo, and a way on with that on top. At 2
-// minutes a square, and 4 to turn back before each leg, they end by the deadline and before 18:00.
+// minutes a square, 10 for a bridge, and 4 to turn back before each leg, they end by the deadline
+// and before 18:00.
 pub spec fn can_be_done(town: City, rider: Spot, now: Int, job: Job) -> Bool {
   any approach: Int {
     any trip: Int {
       has_way(town, 2, 2, rider, job.from, approach)
         and has_way(town, max(2, job.cargo.width), 2 + job.cargo.height, job.from, job.to, trip)
-        and now + 2 * (approach + trip) + 8 <= min(job.due, 18 * 60 - 1)
+        and now + approach + trip + 8 <= min(job.due, 18 * 60 - 1)
     }
   }
 }
 
-// Whether a load of this size can get from one spot to the other in so many moves.
-spec fn has_way(town: City, width: Int, height: Int, from: Spot, to: Spot, moves: Int) -> Bool {
-  if moves <= 0 { return moves == 0 and to == from }
+// Whether a load of this size can get from one spot to the other in so many minutes.
+spec fn has_way(town: City, width: Int, height: Int, from: Spot, to: Spot, minutes: Int) -> Bool {
+  if minutes <= 0 { return minutes == 0 and to == from }
+  earlier = minutes - if town.at(to) is :bridge(_) { 10 } else { 2 }
   admits(town.at(to), width, height) and any before: Spot {
-    are_neighbors(before, to) and has_way(town, width, height, from, before, moves - 1)
+    are_neighbors(before, to) and has_way(town, width, height, from, before, earlier)
   }
 }
 
@@ -81,7 +83,8 @@ pub fn next_job(edit rng: Rng, town: City, situation: Situation) -> Job? {
   companion = if rng.chance(companion_chance) { rng.choice(waiting) } else { none }
   for from in by_preference(edit rng, addresses, companion?.from) {
     approach = approaches.get(from) else continue
-    if arrival(now, approach, shortest_trip) >= schedule.closing { continue }
+    least_riding = approach.minutes + shortest_trip * schedule.per_square
+    if arrival(now, least_riding) >= schedule.closing { continue }
     draft = Job { tag, cargo, from, to: from, fare: 0, due: schedule.last_minute }
     var load = Pile.new()
     load.strap(draft, :top)
@@ -89,13 +92,18 @@ pub fn next_job(edit rng: Rng, town: City, situation: Situation) -> Job? {
     trips = distances(town, load, from)
     destinations = addresses.filter(to => {
       trips.get(to) is some(trip)
-        and shortest_trip <= trip <= longest_trip
-        and arrival(now, approach, trip) < schedule.closing
+        and shortest_trip <= trip.squares <= longest_trip
+        and arrival(now, approach.minutes + trip.minutes) < schedule.closing
     })
 
     to = by_preference(edit rng, destinations, companion?.to).first() else continue
-    due = arrival(now, approach, trips[to]) + rng.between(least_slack, most_slack)
-    fare = cargo.base_fare + trips[to] / 3
+    trip = trips[to]
+    slack = rng.between(least_slack, most_slack)
+    usual = arrival(now, (approach.squares + trip.squares) * schedule.per_square) + slack
+
+    // Bridges come out of the slack, unless there are so many that it wouldn't cover them.
+    due = max(usual, arrival(now, approach.minutes + trip.minutes))
+    fare = cargo.base_fare + trip.squares / 3
     return Job { ..draft, to, fare, due: min(due.round_up(10), schedule.last_minute) }
   }
 
@@ -115,9 +123,7 @@ fn by_preference(edit rng: Rng, take addresses: List<Spot>, near: Spot?) -> List
 }
 
 // The rider may have to turn back at the start of each leg.
-fn arrival(now: Int, approach: Int, trip: Int) -> Int {
-  now + (approach + trip) * schedule.per_square + 2 * schedule.turning_back
-}
+fn arrival(now: Int, riding: Int) -> Int { now + riding + 2 * schedule.turning_back }
 
 // Each day begins with a sofa, and more turn up often.
 fn choose_cargo(edit rng: Rng, situation: Situation) -> Cargo? {
@@ -129,24 +135,38 @@ fn choose_cargo(edit rng: Rng, situation: Situation) -> Cargo? {
   rng.choice(unused)
 }
 
-// The fewest squares to each spot that a steady load can reach.
-fn distances(town: City, load: Pile, from: Spot) -> Map<Spot, Int> {
+// The fewest squares and the fewest minutes. They're for different ways, if it's quicker to go
+// around a bridge.
+data Distance { squares: Int, minutes: Int }
+
+// How far it is to each spot that a steady load can reach. A spot is looked at again whenever a
+// quicker way to it turns up.
+fn distances(town: City, load: Pile, from: Spot) -> Map<Spot, Distance> {
   spec width = load.width()
   spec height = load.height()
-  claim every spot, moves in result { has_way(town, width, height, from, spot, moves) }
+  claim every spot, distance in result {
+    has_way(town, width, height, from, spot, distance.minutes)
+  }
 
-  var found = Map.of_pairs([(from, 0)]), pending = Deque<Spot>()
+  var found = Map.of_pairs([(from, Distance { squares: 0, minutes: 0 })]), pending = Deque<Spot>()
   pending.push_back(from)
   while pending.pop_front() is some(spot) {
-    invariant every each, moves in found {
-      moves >= 0 and has_way(town, width, height, from, each, moves)
+    invariant every each, distance in found {
+      distance.minutes >= 0 and has_way(town, width, height, from, each, distance.minutes)
     }
 
+    here = found[spot]
     for direction in Direction.all {
       next = spot.next(direction)
-      if not found.has(next) and handling.obstacle(load, town.at(next)) is none {
-        prove are_neighbors(spot, next) and admits(town.at(next), width, height)
-        found[next] = found[spot] + 1
+      ahead = town.at(next)
+      minutes = here.minutes + schedule.per_square + schedule.queue_for(ahead)
+      known = found.get(next)
+      is_quicker = known is not some(rival) or minutes < rival.minutes
+      if is_quicker and handling.obstacle(load, ahead) is none {
+        prove are_neighbors(spot, next) and admits(ahead, width, height)
+
+        // The search is breadth first, so the first way to a spot has the fewest squares.
+        found[next] = Distance { squares: known?.squares else (here.squares + 1), minutes }
         pending.push_back(next)
       }
     }
