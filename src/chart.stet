@@ -30,22 +30,31 @@ fn Chart.add_with_neighbors(edit self, center: Spot) {
 }
 
 // The best that the city could turn out to be: all that's unmapped is open road with room to turn
-// wide, except on the map's edge.
+// wide, except on the map's edge. The canal is straight, so in line with its water that's a bridge.
 pub fn Chart.best_case(self, town: City) -> City {
   claim every spot: Spot {
     result.at(spot)
       == if @has(spot) {
         town.at(spot)
-      } else if 1 <= spot.x <= 23 and 1 <= spot.y <= 13 {
-        :avenue
-      } else {
+      } else if not (1 <= spot.x <= 23 and 1 <= spot.y <= 13) {
         :building
+      } else if any y in 0..15 { @shows_water(town, Spot { x: spot.x, y }) } {
+        :bridge(true)
+      } else {
+        :avenue
       }
   }
 
+  water = city.spots().filter(spot => @shows_water(town, spot))
   City.of(spot => {
-    if @has(spot) { town.at(spot) } else if city.is_within_edge(spot) { :avenue } else { :building }
+    if @has(spot) { return town.at(spot) }
+    if not city.is_within_edge(spot) { return :building }
+    if water.any(each => each.x == spot.x) { :bridge(true) } else { :avenue }
   })
+}
+
+fn Chart.shows_water(self, town: City, spot: Spot) -> Bool {
+  town.at(spot) is :canal and @has(spot)
 }
 
 pub fn Chart.percent_mapped(self, town: City) -> Int {

@@ -33,3 +33,15 @@ test "at best, all that's unmapped is open road, but for the map's edge" {
   (x, y) = each((7, 0), (0, 7), (24, 7), (7, 14))
   expect hoped.at(Spot { x, y }) == :building
 }
+
+test "once any of the canal's water is mapped, the rest of its column is a bridge at best" {
+  town = city_from(["......~", "......=", "######~"])
+  var chart = seen_from_corner(town)
+  expect chart.best_case(town).at(Spot { x: 6, y: each(1, 2, 13) }) == :avenue
+
+  chart.look_around(town, Spot { x: 1, y: 0 })
+  hoped = chart.best_case(town)
+  expect hoped.at(Spot { x: 6, y: 0 }) == :canal and hoped.at(Spot { x: 6, y: 1 }) == :bridge(false)
+  for y in 2..=13 { expect hoped.at(Spot { x: 6, y }) == :bridge(true) }
+  expect hoped.at(Spot { x: 6, y: 14 }) == :building and hoped.at(Spot { x: 7, y: 2 }) == :avenue
+}
