@@ -6,7 +6,7 @@ import ./dispatch { Situation }
 import ./grid { Direction }
 import ./handling { Obstacle }
 import ./job { Job }
-import ./outlook { Outlook }
+import ./outlook { Outlook, bike_in }
 import ./pile { Pile, Side }
 import ./schedule
 import ./streets
@@ -80,7 +80,9 @@ pub fn App.shown_load(self) -> Pile {
 
 // The way to the followed job's next door. It's both what's drawn and what g rides.
 pub fn App.followed_way(self) -> Way? {
-  claim if result is some(way) { way.minutes == ways.riding_time(@day.heading, way.moves) }
+  claim if result is some(way) {
+    way.minutes == ways.riding_time(@day.chart.best_case(@day.city), bike_in(@day), way.moves)
+  }
 
   job = try @followed
   Outlook.new(@day, @shown_load()).way_for(job)
@@ -345,13 +347,13 @@ spec fn only_rode(before: App, after: App) -> Bool {
 fn App.ride_along(edit self, moves: [Direction]) {
   claim only_rode(old self, self)
   claim if @followed is not none and @phase() is not :evening {
-    @day.clock == old @day.clock + ways.riding_time(old @day.heading, moves)
+    @day.clock == old @day.clock + ways.riding_time(@day.city, bike_in(old @day), moves)
   }
 
   for done, move in moves {
     invariant only_rode(old self, self)
-    invariant @day.clock + ways.riding_time(@day.heading, moves[done..])
-      == old @day.clock + ways.riding_time(old @day.heading, moves)
+    invariant @day.clock + ways.riding_time(@day.city, bike_in(@day), moves[done..])
+      == old @day.clock + ways.riding_time(@day.city, bike_in(old @day), moves)
 
     if @day.verdict(move) is not :clear { panic("a mapped way is never refused or flagged") }
     @ride(move)

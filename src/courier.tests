@@ -6,12 +6,20 @@ import ./handling
 import ./job { Job }
 import ./pile { Pile, Side }
 
-// The shortest moves to each spot that can be reached without a spill.
+// The queue at a bridge takes as long as riding this many squares.
+const squares_per_queue = 4
+
+// The shortest moves to each spot that can be reached without a spill, counting the queues.
 pub fn routes(town: City, load: Pile, from: Spot, facing: Direction) -> Map<Spot, List<Direction>> {
   var found = Map<Spot, List<Direction>>(), seen = Set<(Spot, Direction)>()
-  var pending = Deque<(Spot, Direction, List<Direction>)>()
-  pending.push_back((from, facing, []))
-  while pending.pop_front() is some((spot, heading, moves)) {
+  var pending = Deque<(Spot, Direction, List<Direction>, Int)>()
+  pending.push_back((from, facing, [], 0))
+  while pending.pop_front() is some((spot, heading, moves, queue)) {
+    if queue > 0 {
+      pending.push_back((spot, heading, moves, queue - 1))
+      continue
+    }
+
     if not found.has(spot) { found[spot] = moves }
     for direction in Direction.all {
       next = spot.next(direction)
@@ -20,12 +28,27 @@ pub fn routes(town: City, load: Pile, from: Spot, facing: Direction) -> Map<Spot
           and handling.judge(load, town.at(spot), heading.turn_to(direction), town.at(next))
             is :clear {
         seen.add((next, direction))
-        pending.push_back((next, direction, moves + [direction]))
+        pending.push_back((next, direction, moves + [direction], queue_at(town, next)))
       }
     }
   }
 
   found
+}
+
+fn queue_at(town: City, spot: Spot) -> Int {
+  if town.at(spot) is :bridge(_) { squares_per_queue } else { 0 }
+}
+
+// How many squares' worth of riding and queuing the moves are, from where the bike is.
+fn length(game: App, moves: [Direction]) -> Int {
+  var spot = game.day.spot, total = 0
+  for move in moves {
+    spot = spot.next(move)
+    total += 1 + queue_at(game.day.city, spot)
+  }
+
+  total
 }
 
 pub fn routes_with(game: App, load: Pile) -> Map<Spot, List<Direction>> {
@@ -62,9 +85,9 @@ fn effort(game: App, side: Side) -> Int? {
   ways = routes_with(game, load)
   var total = 0
   for index, item in load.items {
-    trip = (try ways.get(item.job.to)).size
+    trip = length(game, try ways.get(item.job.to))
     for above in load.burying(index) {
-      if (try ways.get(above.job.to)).size > trip { total += 5 }
+      if length(game, try ways.get(above.job.to)) > trip { total += 5 }
     }
 
     total += trip
@@ -100,13 +123,13 @@ fn visit_nearest_door(edit game: App, capacity: Int, declined: [Job]) {
   ways = routes_with(game, game.day.load)
   pickups = game.day.offers.filter(offer => {
     is_on_the_way = ways.get(offer.from) is some(way)
-      and way.size <= 8
+      and length(game, way) <= 8
       and aboard.all(each => each.to.blocks_to(offer.to) <= 8)
     aboard.size < capacity and not declined.has(offer) and (aboard.is_empty() or is_on_the_way)
   })
 
   doors = aboard.map(each => each.to) + pickups.map(each => each.from)
-  if doors.filter(door => ways.has(door)).min_by(door => ways[door].size) is some(door) {
+  if doors.filter(door => ways.has(door)).min_by(door => length(game, ways[door])) is some(door) {
     ride_to(edit game, door)
     game.handle(:act)
   } else if aboard.is_empty() {

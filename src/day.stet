@@ -130,6 +130,11 @@ pub fn Day.verdict(self, direction: Direction) -> Verdict {
   handling.judge(@load, @city.at(@spot), @heading.turn_to(direction), ahead)
 }
 
+// How long it would take to ride one square that way, if it's clear.
+pub fn Day.minutes_to_ride(self, direction: Direction) -> Int {
+  schedule.for_move(@heading.turn_to(direction), @city.at(@spot.next(direction)))
+}
+
 // Rides one square if the way is clear, and otherwise changes nothing.
 pub fn Day.ride(edit self, direction: Direction) -> Verdict {
   require @ground.is_empty()
@@ -137,20 +142,24 @@ pub fn Day.ride(edit self, direction: Direction) -> Verdict {
   claim result == (old self).verdict(direction) and @load == old @load
   claim (result is :blocked(_)) == not has_room(old self, direction)
   claim if result is :clear {
-    @spot == (old @spot).next(direction)
-      and @heading == direction
-      and @clock == old @clock + if right_of(right_of(direction)) == old @heading { 6 } else { 2 }
+    @spot == (old @spot).next(direction) and @heading == direction
   } else {
     identical(self, old self)
   }
 
+  // **Bridges.** Riding onto one takes just 8 more minutes, and any other move its usual time.
+  spec usual = if right_of(right_of(direction)) == old @heading { 6 } else { 2 }
+  claim if result is :clear {
+    @clock == old @clock + usual + if @city.at(@spot) is :bridge(_) { 8 } else { 0 }
+  }
+
   verdict = @verdict(direction)
   if verdict is not :clear { return verdict }
-  extra = if @heading.turn_to(direction) is :back { schedule.turning_back } else { 0 }
+  minutes = @minutes_to_ride(direction)
   @spot = @spot.next(direction)
   @heading = direction
   @chart.look_around(@city, @spot)
-  @pass_time(schedule.per_square + extra)
+  @pass_time(minutes)
   verdict
 }
 

@@ -7,6 +7,22 @@ test "a move takes two minutes, and turning back takes six" {
   expect today.ride(:west) == :clear and today.clock == schedule.opening + 8
 }
 
+test "riding onto a bridge takes eight more minutes with any load, and riding off doesn't" {
+  var today = day_with([each(".=.", ".%.")], each([], [(Cargo.sofa, Side.top), (:goat, :top)]))
+  for (direction, minutes) in [(Direction.east, 10), (:east, 2), (:west, 14), (:east, 6)] {
+    before = today.clock
+    expect today.ride(direction) == :clear and today.clock == before + minutes
+  }
+}
+
+test "a bridge adds nothing to a move that's refused or flagged, or to a spill" {
+  var today = day_with([".=", "~"], [(:hens, :left)])
+  expect today.ride(:south) == :blocked(:no_road) and today.ride(:east) == :tips
+  expect today.clock == schedule.opening
+  _ = today.tip_over(:east)
+  expect today.clock == schedule.opening + 30 and today.spot.x == 0
+}
+
 test "an arch stops a tall load, and the same load gets through when it's spread out" {
   var tall = day_with([".e."], [(:hens, :top), (:cake, :top)])
   expect tall.ride(:east) == :blocked(:too_tall(5)) and tall.spot.x == 0

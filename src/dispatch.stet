@@ -159,7 +159,7 @@ fn distances(town: City, load: Pile, from: Spot) -> Map<Spot, Distance> {
     for direction in Direction.all {
       next = spot.next(direction)
       ahead = town.at(next)
-      minutes = here.minutes + schedule.per_square + schedule.queue_for(ahead)
+      minutes = here.minutes + schedule.for_move(:straight, ahead)
       known = found.get(next)
       is_quicker = known is not some(rival) or minutes < rival.minutes
       if is_quicker and handling.obstacle(load, ahead) is none {

@@ -56,7 +56,7 @@ fn clock(screen: Frame) -> Text {
 test "each of the morning's jobs has a time" {
   var game = App.new(7)
   screen = press(edit game, "")
-  expect times(screen) == ["08:40?", "09:00?", "08:56?", "09:04?", "08:36?", "08:48?"]
+  expect times(screen) == ["08:40?", "09:08?", "09:04?", "09:12?", "08:36?", "08:48?"]
   expect red_times(screen).is_empty()
 }
 
@@ -64,7 +64,7 @@ test "the times follow the chosen side, and one that's too wide and lopsided lea
   var game = App.new(7)
   top = press(edit game, "dd  wwwwddss ")
   expect clock(top) == "08:20" and times(top)[4..] == ["09:22?", "09:08?"]
-  expect times(press(edit game, "d"))[4..] == ["09:20?", "09:16?"]
+  expect times(press(edit game, "d"))[4..] == ["09:36?", "09:32?"]
   left = press(edit game, "a")
   expect times(left)[4..] == ["no way", "no way"] and not left.text().contains("will tip it")
 }
@@ -79,7 +79,7 @@ test "a time includes the digging that the chosen side would add" {
 test "a time is red if it's after that job's deadline" {
   var game = App.new(7)
   screen = press(edit game, "ad".repeat(19))
-  expect clock(screen) == "11:44" and times(screen)[..2] == ["12:28?", "12:32?"]
+  expect clock(screen) == "11:44" and times(screen)[..2] == ["12:28?", "12:48?"]
   expect red_times(screen).has('A') and not red_times(screen).has('B')
 }
 
@@ -182,7 +182,7 @@ const hung_on_the_left = "aaaassaa a ssaawwaa a "
 test "g takes a lopsided load the long way around, with no warning" {
   var game = App.new(7)
   hung = press(edit game, hung_on_the_left)
-  expect clock(hung) == "08:32" and times(hung)[2..5] == ["09:38?", "09:20?", "09:40"]
+  expect clock(hung) == "08:32" and times(hung)[2..5] == ["09:46?", "09:28?", "09:40"]
   following = press(edit game, "\t".repeat(5))
   expect marked_rows(following) == "E" and marked_moves(following) is "←" | "↓"
   there = press(edit game, "g")

@@ -16,6 +16,12 @@ fn terrain(game: App, knowledge: Knowledge, spot: Spot) -> Terrain {
   if 1 <= spot.x <= 23 and 1 <= spot.y <= 13 { :avenue } else { :building }
 }
 
+// The column in which every road counts as a bridge. This goes by the water, and not by which
+// squares the game calls bridges.
+fn canal_column(game: App, knowledge: Knowledge) -> Int? {
+  city.spots().first_where(spot => terrain(game, knowledge, spot) is :canal)?.x
+}
+
 // The minutes that the quickest way takes, and whether any that's as quick is wholly mapped. This
 // goes minute by minute through all the places that the bike could be. With no heading, it sets off
 // in any direction.
@@ -29,6 +35,7 @@ fn model_way(
 ) -> (Int, Bool)? {
   var due = Map<Int, List<(Spot, Direction?, Bool)>>(), seen = Set<(Spot, Direction?, Bool)>()
   due[0] = [(from, facing, true)]
+  canal_x = canal_column(game, knowledge)
   var minute = 0
   while not due.is_empty() {
     places = due.swap_remove(minute) else []
@@ -42,7 +49,8 @@ fn model_way(
         (here, ahead) = (terrain(game, knowledge, spot), terrain(game, knowledge, next))
         if handling.judge(load, here, turn, ahead) is not :clear { continue }
         is_still_mapped = is_mapped and (next == door or game.day.chart.has(next))
-        later = minute + if turn is :back { 6 } else { 2 }
+        queue = if canal_x == next.x { 8 } else { 0 }
+        later = minute + queue + if turn is :back { 6 } else { 2 }
         due.get_or_insert(later, []).push((next, move, is_still_mapped))
       }
     }

@@ -88,7 +88,7 @@ fn alone_on_top(job: Job) -> Pile {
 // A proof's lists can be longer than any that code could hold, which is what `every` ranges over.
 const longest_list = 1 << 48
 
-spec fn bike_in(today: Day) -> Pose { Pose { spot: today.spot, heading: today.heading } }
+pub spec fn bike_in(today: Day) -> Pose { Pose { spot: today.spot, heading: today.heading } }
 
 spec fn has_no_road_on_edge(town: City) -> Bool {
   every spot: Spot {
@@ -107,7 +107,9 @@ pub proof fn mapped_times_are_exact(today: Day, load: Pile, job: Job) {
       and way.is_mapped
       and leads(today.city, load, bike_in(today), way.moves, job.to)
       and minute
-        == today.clock + riding_time(today.heading, way.moves) + 10 * load.burying(index).size
+        == today.clock
+          + riding_time(today.city, bike_in(today), way.moves)
+          + 10 * load.burying(index).size
   }
 
   if prospects.way_for(job) is some(way) {
@@ -126,7 +128,10 @@ pub proof fn deliveries_cant_be_beaten(today: Day, load: Pile, job: Job, moves: 
   spec prospects = Outlook.new(today, load)
   claim if load.jobs().find(job) is some(index) and prospects.forecast(job) returns shown {
     shown is some(:at(minute, _))
-      and minute <= today.clock + riding_time(today.heading, moves) + 10 * load.burying(index).size
+      and minute
+        <= today.clock
+          + riding_time(today.city, bike_in(today), moves)
+          + 10 * load.burying(index).size
   }
 
   ways.leads_in_more_open(today.city, prospects.hoped, load, bike_in(today), moves, job.to)
@@ -149,12 +154,15 @@ pub proof fn pickups_cant_be_beaten(
   require leads(today.city, alone_on_top(job), Pose { spot: job.from, heading }, onward, job.to)
 
   spec prospects = Outlook.new(today, load)
+  spec door = Pose { spot: job.from, heading }
   claim if prospects.forecast(job) returns shown {
     shown is some(:at(minute, _))
-      and minute <= today.clock + riding_time(today.heading, there) + riding_time(heading, onward)
+      and minute
+        <= today.clock
+          + riding_time(today.city, bike_in(today), there)
+          + riding_time(today.city, door, onward)
   }
 
-  spec door = Pose { spot: job.from, heading }
   hopes_for_the_best(today, load)
   ways.leads_in_more_open(today.city, prospects.hoped, load, bike_in(today), there, job.from)
   ways.leads_in_more_open(today.city, prospects.hoped, alone_on_top(job), door, onward, job.to)

@@ -63,7 +63,7 @@ const receipts_per_column = 12
 const receipt_width = 27
 
 // The tests' robot, which heads for the nearest door, makes about $140 with one job at a time, and
-// $190 with three.
+// $175 with three.
 table verdict(earnings: Int) -> Str {
   0         => "It was a nice day for a ride."
   1..=69    => "That nearly covers the petrol."

@@ -1,5 +1,6 @@
 // A robot that weighs fares against time. It knows the whole map, but not the jobs to come.
 import ./app { App }
+import ./city { City }
 import ./courier
 import ./day { Day }
 import ./grid { Direction, Spot }
@@ -8,7 +9,7 @@ import ./pile { Side }
 import ./schedule
 
 // How many plans are kept at each step of the search, and how many doors one may call at.
-const plans_kept = 12
+const plans_kept = 48
 const most_calls = 6
 
 // A stop at a door, to pick up on that side or else to deliver.
@@ -53,14 +54,24 @@ fn extensions(plan: Plan, capacity: Int) -> List<Plan> {
 }
 
 // Dollars a minute since `start`. Each job that's aboard is supposed to pay after a direct ride and
-// one lift.
+// one lift, and one queue serves all that have to cross the canal.
 fn rate(start: Day, end: Day) -> F64 {
   if handling.balance(end.load.lean()) is :toppling { return 0.0 }
   aboard = end.load.jobs()
   fares = end.earnings() - start.earnings() + aboard.sum(each => each.fare_at(end.clock))
   squares = aboard.map(each => end.spot.blocks_to(each.to)).max() else 0
-  to_come = schedule.per_square * squares + schedule.per_item_lifted * aboard.size
+  must_cross = aboard.any(each => is_canal_between(end.city, end.spot, each.to))
+  queue = if must_cross { schedule.per_bridge } else { 0 }
+  to_come = schedule.per_square * squares + queue + schedule.per_item_lifted * aboard.size
   F64(fares) / F64(end.clock - start.clock + to_come)
+}
+
+fn is_canal_between(town: City, one: Spot, other: Spot) -> Bool {
+  for x in min(one.x, other.x)..max(one.x, other.x) {
+    if town.at(Spot { x, y: 0 }) is :canal { return true }
+  }
+
+  false
 }
 
 // The best that's found of the plans that end with an empty bike.
@@ -100,6 +111,6 @@ test "a rider who plans earns a quarter more by combining jobs than by choosing 
     combined += earnings_in(u32(seed), 3)
   }
 
-  // Taking one near, well-paid job at a time makes about $194 a day, so this is no weak rival.
+  // Taking one near, well-paid job at a time makes about $193 a day, so this is no weak rival.
   expect single >= 8 * 190 and 4 * combined >= 5 * single
 }

@@ -245,7 +245,7 @@ test "digging is still quoted after a bump into the wall by the door" {
 }
 
 test "and when an offer lapses just as the rider gets to the door" {
-  var game = App.new(128)
+  var game = App.new(549)
   for side in [Side.top, :top, :top, :right] {
     take_step(edit game, :visit(0, side))
     if game.phase() is :packing { courier.give_up_next(edit game) }

@@ -1,5 +1,6 @@
 // The working day, and how long things take. Every number here is in minutes.
 import ./city { Terrain }
+import ./grid { Turn }
 
 pub const opening = 8 * 60
 pub const closing = 18 * 60
@@ -20,8 +21,10 @@ pub const per_item_lifted = 10
 // Picking the bike up after a spill takes this long, and each item has to be lifted too.
 pub const righting_the_bike = 20
 
-pub fn queue_for(ahead: Terrain) -> Int {
-  if ahead is :bridge(_) { per_bridge } else { 0 }
+pub fn for_move(turn: Turn, ahead: Terrain) -> Int {
+  turning = if turn is :back { turning_back } else { 0 }
+  queuing = if ahead is :bridge(_) { per_bridge } else { 0 }
+  per_square + turning + queuing
 }
 
 pub fn time_text(minute: Int) -> Text { "{(minute / 60).zero_pad(2)}:{(minute % 60).zero_pad(2)}" }

@@ -36,15 +36,16 @@ spec fn can_move(town: City, load: Pile, from: Pose, move: Direction) -> Bool {
     and not handling.overturns(load, town.at(from.spot), from.heading, move)
 }
 
-pub spec fn riding_time(heading: Direction, moves: [Direction]) -> Int {
+pub spec fn riding_time(town: City, from: Pose, moves: [Direction]) -> Int {
   claim result >= 0
 
   move = moves.first() else return 0
-  move_time(heading, move) + riding_time(move, moves[1..])
+  move_time(town, from, move) + riding_time(town, from.after(move), moves[1..])
 }
 
-spec fn move_time(heading: Direction, move: Direction) -> Int {
-  if right_of(right_of(move)) == heading { 6 } else { 2 }
+spec fn move_time(town: City, from: Pose, move: Direction) -> Int {
+  usual = if right_of(right_of(move)) == from.heading { 6 } else { 2 }
+  if town.at(from.spot.next(move)) is :bridge(_) { usual + 8 } else { usual }
 }
 
 // Whether each square between the first and the last is on the chart.
@@ -57,7 +58,7 @@ pub spec fn stays_on(chart: Chart, from: Pose, moves: [Direction]) -> Bool {
 pub spec fn is_unbeaten(found: Way?, town: City, load: Pile, from: Pose, door: Spot) -> Bool {
   every moves: [Direction] {
     if leads(town, load, from, moves, door) {
-      found is some(way) and way.minutes <= riding_time(from.heading, moves)
+      found is some(way) and way.minutes <= riding_time(town, from, moves)
     }
   }
 }
@@ -69,10 +70,10 @@ fn is_clear(town: City, load: Pile, from: Pose, move: Direction) -> Bool {
   handling.judge(load, town.at(from.spot), from.heading.turn_to(move), ahead) is :clear
 }
 
-fn minutes_for(heading: Direction, move: Direction) -> Int {
-  claim result == move_time(heading, move)
+fn minutes_for(town: City, from: Pose, move: Direction) -> Int {
+  claim result == move_time(town, from, move)
 
-  schedule.per_square + if heading.turn_to(move) is :back { schedule.turning_back } else { 0 }
+  schedule.for_move(from.heading.turn_to(move), town.at(from.spot.next(move)))
 }
 
 // The best that's been found of the ways to a pose. `before` is the heading that the bike had a
@@ -134,7 +135,7 @@ spec fn is_settled(arrivals: Arrivals, town: City, load: Pile, pose: Pose) -> Bo
   here = arrivals.at(pose) else return true
   every move: Direction {
     if can_move(town, load, pose, move) {
-      is_reached_by(arrivals, pose.after(move), here.minutes + move_time(pose.heading, move))
+      is_reached_by(arrivals, pose.after(move), here.minutes + move_time(town, pose, move))
     }
   }
 }
@@ -154,7 +155,7 @@ spec fn is_founded(
     some(heading) => {
       before = Pose { spot: pose.spot.previous(pose.heading), heading }
       can_move(town, load, before, pose.heading)
-        and is_reached_by(arrivals, before, here.minutes - move_time(heading, pose.heading))
+        and is_reached_by(arrivals, before, here.minutes - move_time(town, before, pose.heading))
     }
   }
 }
@@ -177,13 +178,13 @@ proof fn none_is_quicker(
       is_reached_by(
         arrivals,
         Pose { spot: door, heading },
-        minutes + riding_time(from.heading, moves),
+        minutes + riding_time(town, from, moves),
       )
     }
   }
 
   if moves.first() is some(move) and can_move(town, load, from, move) {
-    later = minutes + move_time(from.heading, move)
+    later = minutes + move_time(town, from, move)
     none_is_quicker(arrivals, town, load, from.after(move), later, moves[1..], door)
   }
 }
@@ -202,7 +203,7 @@ pub fn quickest(
     way.start.spot == from
       and headings.has(way.start.heading)
       and leads(town, load, way.start, way.moves, door)
-      and way.minutes == riding_time(way.start.heading, way.moves)
+      and way.minutes == riding_time(town, way.start, way.moves)
       and way.is_mapped == stays_on(chart, way.start, way.moves)
   }
 
@@ -215,7 +216,11 @@ pub fn quickest(
     every moves: [Direction] {
       if leads(town, load, Pose { spot: from, heading }, moves, door) {
         any last: Direction {
-          is_reached_by(arrivals, Pose { spot: door, heading: last }, riding_time(heading, moves))
+          is_reached_by(
+            arrivals,
+            Pose { spot: door, heading: last },
+            riding_time(town, Pose { spot: from, heading }, moves),
+          )
         }
       }
     }
@@ -237,7 +242,7 @@ pub fn quickest(
     way.is_mapped = way.is_mapped and (way.moves.is_empty() or chart.has(spot))
     way.start = Pose { spot: spot.previous(move), heading }
     way.moves.insert(0, move)
-    way.minutes += minutes_for(heading, move)
+    way.minutes += minutes_for(town, way.start, move)
   }
 
   way
@@ -286,12 +291,12 @@ fn explore(town: City, chart: Chart, load: Pile, from: Spot, headings: [Directio
       invariant arrivals.at(pose) == here
       invariant every each in Direction.all[..done] {
         if can_move(town, load, pose, each) {
-          is_reached_by(arrivals, pose.after(each), here.minutes + move_time(pose.heading, each))
+          is_reached_by(arrivals, pose.after(each), here.minutes + move_time(town, pose, each))
         }
       }
 
       next = pose.after(move)
-      minutes = here.minutes + minutes_for(pose.heading, move)
+      minutes = here.minutes + minutes_for(town, pose, move)
       arrival = Arrival { minutes, unmapped, before: pose.heading }
       if arrival.beats(arrivals.at(next)) and is_clear(town, load, pose, move) {
         arrivals.set(next, arrival)
@@ -304,14 +309,17 @@ fn explore(town: City, chart: Chart, load: Pile, from: Spot, headings: [Directio
 }
 
 // Whether each square of `other` is the same as in `town`, or is no road in `town`, or is open
-// road.
+// road, or is the best kind of bridge where `town` has one.
 pub spec fn is_as_open(other: City, town: City) -> Bool {
   every spot: Spot {
-    other.at(spot) == town.at(spot) or other.at(spot) is :avenue or not town.at(spot).is_road()
+    other.at(spot) == town.at(spot)
+      or not town.at(spot).is_road()
+      or other.at(spot) is :avenue
+      or (other.at(spot) is :bridge(true) and town.at(spot) is :bridge(_))
   }
 }
 
-// A way in one city is a way in any that's as open.
+// A way in one city is a way in any that's as open, and takes no longer there.
 pub proof fn leads_in_more_open(
   town: City,
   other: City,
@@ -322,7 +330,10 @@ pub proof fn leads_in_more_open(
 ) {
   require is_as_open(other, town), town.at(from.spot).is_road()
 
-  claim if leads(town, load, from, moves, door) { leads(other, load, from, moves, door) }
+  claim if leads(town, load, from, moves, door) {
+    leads(other, load, from, moves, door)
+      and riding_time(other, from, moves) <= riding_time(town, from, moves)
+  }
 
   if moves.first() is some(move) and can_move(town, load, from, move) {
     leads_in_more_open(town, other, load, from.after(move), moves[1..], door)

@@ -25,6 +25,12 @@ test "a way goes around a passage that the load doesn't fit" {
   expect way_in(lines[..1], [(:carpet, :top)], [:east], (2, 0)) is none
 }
 
+test "a way counts its bridges, and goes around one only if that's quicker" {
+  expect way_in([".=.", "..."], [], [:east], (2, 0))?.moves == [:south, :east, :east, :north]
+  over = way_in([".=.", ".~.", ".~.", "..."], [], [:east], (2, 0))
+  expect over?.moves == [:east, :east] and over?.minutes == 12
+}
+
 test "a lopsided load rides past a corner and turns back, unless there's room to turn wide" {
   hens = [(Cargo.hens, Side.left)]
   detour = way_in(["...", "#."], hens, [:east], (1, 1))
