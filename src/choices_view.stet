@@ -44,9 +44,8 @@ pub fn draw_moves(today: Day, first_move: Direction? = none) -> Frame {
 
   frame.put(0, 1, place, palette.faint)
   for row, direction in Direction.all {
-    turn = today.heading.turn_to(direction)
     (text, style) = match today.verdict(direction) {
-      :clear => (turn_text(turn), palette.plain)
+      :clear => (move_text(today, direction), palette.plain)
       :tips => ("WILL TIP THE BIKE", palette.alarm)
       :blocked(:no_road) => (obstacle_text(:no_road), palette.faint)
       :blocked(obstacle) => (obstacle_text(obstacle), palette.bad)
@@ -61,6 +60,14 @@ pub fn draw_moves(today: Day, first_move: Direction? = none) -> Frame {
   }
 
   frame
+}
+
+fn move_text(today: Day, direction: Direction) -> Text {
+  if today.city.at(today.spot.next(direction)) is :bridge(_) {
+    "bridge (+{today.minutes_to_ride(direction) - schedule.per_square} min)"
+  } else {
+    turn_text(today.heading.turn_to(direction))
+  }
 }
 
 fn obstacle_text(obstacle: Obstacle) -> Text {

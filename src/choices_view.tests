@@ -35,3 +35,10 @@ test "a bridge has room to turn only where the avenue crosses" {
   (line, place) = each(("%.", "Room to turn wide"), ("=.", "Corners are tight here"))
   expect rows_of(draw_moves(day_with([line], [])))[0] == place
 }
+
+test "a clear move onto a bridge gives its cost in place of the turn, with room for the mark" {
+  var today = day_with([each(".=.", ".%.")], [])
+  expect rows_of(draw_moves(today))[2] == "→ bridge (+8 min)"
+  for _ in 0..2 { _ = today.ride(:east) }
+  expect rows_of(draw_moves(today, :west))[4] == "← bridge (+12 min) ◂ next"
+}

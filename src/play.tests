@@ -1,9 +1,10 @@
 // Whole days in generated cities.
 import extra/tui
 import ./app { App, Command }
+import ./city
 import ./courier
 import ./foresight
-import ./grid { Direction }
+import ./grid { Direction, Spot }
 import ./job { Job }
 import ./pile { Side }
 import ./schedule
@@ -151,6 +152,7 @@ test "whatever a rider has done, the keys can empty the bike and ride it home" (
 // Tries each move on a copy, and compares what happens with what the screen said of it.
 fn check_moves(game: App) {
   lines = view.draw(game).text().lines().map(line => line.char_list())
+  came_from = game.day.spot.previous(game.day.heading)
   for row, direction in Direction.all {
     var tried = copy game
     tried.handle(:arrow(direction))
@@ -164,7 +166,17 @@ fn check_moves(game: App) {
     advice = text_at(lines, 52, 16 + row, 28)
     expect (text_at(lines, 2 * ahead.x, 1 + ahead.y, 2) == "!!") == has_tipped
     expect advice.contains("WILL TIP THE BIKE") == has_tipped and is_warned == has_tipped
-    expect (advice.contains("straight on") or advice.contains("turn")) == has_moved
+    expect ["straight on", "turn", "bridge"].any(word => advice.contains(word)) == has_moved
+    if has_moved {
+      is_bridge = game.day.city.at(Spot { x: ahead.x, y: 0 }) is :canal
+      extra = (if is_bridge { 8 } else { 0 }) + if came_from == ahead { 4 } else { 0 }
+      expect tried.day.clock == game.day.clock + 2 + extra
+      expect advice.contains("bridge") == is_bridge
+      expect if extra > 0 { advice.contains("(+{extra} min)") } else { not advice.contains("min") }
+    } else if not has_tipped {
+      expect tried.day.clock == game.day.clock
+    }
+
     if has_tipped {
       expect warning.contains("costs {tried.day.clock - game.day.clock} min")
       truth.check_spill(game, direction)
@@ -225,6 +237,22 @@ test "the screen flags just the moves that tip, and quotes what's then charged" 
 
     if rider.phase() is :riding { check_digging(rider) }
     check_digging_after_any_key(rider)
+  }
+}
+
+test "each bridge costs what the list of moves says, from either bank and either heading" (
+  seed: u32,
+) {
+  morning = App.new(seed)
+  for bridge in city.spots().filter(spot => morning.day.city.at(spot) is :bridge(_)) {
+    var game = copy morning
+    courier.ride_to(edit game, bridge.next(:west))
+    for direction in [Direction.east, :east, :west, :west, :east] {
+      check_moves(game)
+      game.handle(:arrow(direction))
+    }
+
+    expect game.day.spot == bridge
   }
 }
 
