@@ -6,14 +6,14 @@ import ./grid { Spot }
 import ./view
 
 // Types the keys, and returns the screen.
-fn press(edit game: App, keys: Str) -> Frame {
+pub fn press(edit game: App, keys: Str) -> Frame {
   var session = ui.Session.new((80, 24))
   session.send_keys(keys)
   session.render((edit provider) => with ui.View = edit provider { view.show(edit game) })
 }
 
 // What the board says of when each job would be delivered, from A to F.
-fn times(screen: Frame) -> List<Text> {
+pub fn times(screen: Frame) -> List<Text> {
   screen.text().lines()[16..22].map(line => {
     copy line.char_list().first_items(39).last_items(6).map(each => "{each}").join("").trim()
   })
@@ -33,7 +33,7 @@ fn red_times(screen: Frame) -> Text {
 }
 
 // The letters of the rows that are marked.
-fn marked_rows(screen: Frame) -> Text {
+pub fn marked_rows(screen: Frame) -> Text {
   screen.text()
     .lines()[16..22]
     .filter_map(line => line.cut_text("▸").1.map(_ => line[..1]))
@@ -41,14 +41,14 @@ fn marked_rows(screen: Frame) -> Text {
 }
 
 // The arrows of the moves that are marked in the list.
-fn marked_moves(screen: Frame) -> Text {
+pub fn marked_moves(screen: Frame) -> Text {
   rows = screen.text().lines()[16..20].filter(line => line.ends_with("◂ next"))
   rows.map(line => "{line.char_list()[52]}").join("")
 }
 
-fn message(screen: Frame) -> Text { screen.text().lines()[22] }
+pub fn message(screen: Frame) -> Text { screen.text().lines()[22] }
 
-fn clock(screen: Frame) -> Text {
+pub fn clock(screen: Frame) -> Text {
   heading = screen.text().lines()[0]
   copy (heading.words().first_where(word => word.has(':')) else panic("it says {heading}"))
 }
@@ -177,7 +177,7 @@ test "g rides on to the address only once that way is mapped" {
   expect marked_rows(delivered) == ""
 }
 
-const hung_on_the_left = "aaaassaa a ssaawwaa a "
+pub const hung_on_the_left = "aaaassaa a ssaawwaa a "
 
 test "g takes a lopsided load the long way around, with no warning" {
   var game = App.new(7)
