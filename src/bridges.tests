@@ -87,3 +87,10 @@ test "times count no bridge until the canal comes into sight" {
   expect clock(sighted) == "08:04" and sighted.text().contains("≈")
   expect times(sighted)[3] == "09:24?" and times(sighted)[5] == "09:00?"
 }
+
+test "the help explains bridges, with nothing cut off" {
+  var game = App.new(7)
+  help = press(edit game, "?").text()
+  expect help.contains("Riding onto a bridge (##) takes 8 more minutes, whatever your load.\n")
+  expect help.lines()[23] == " Press Space to ride."
+}

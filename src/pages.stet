@@ -11,11 +11,11 @@ const help_text = """
   you can by {schedule.time_text(schedule.closing)}. The way to do that is to take several jobs at once.
   Strap each pickup to the left, right or top of the pile. The top makes it
   taller and buries things. A side makes it wider, and makes it lean.
-
   Digging   To unload something, you lift off all that rests on it or hangs
             from it, at {schedule.per_item_lifted} minutes an item. Riding a square takes {schedule.per_square}.
   Leaning   Past a lean of {max_steady_lean}, you can only turn tightly toward the heavy side.
             Past {max_lean}, any move tips the bike. You're always warned first.
+  Bridges   Riding onto a bridge (##) takes {schedule.per_bridge} more minutes, whatever your load.
   Fares     A late delivery pays half. A spill breaks anything fragile.
   Times     Each job's row says when you'd deliver it if you went now, in red if
             that's late or there's no way. A ? means the way isn't all mapped.
