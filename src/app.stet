@@ -84,8 +84,17 @@ pub fn App.followed_way(self) -> Way? {
     way.minutes == ways.riding_time(@day.chart.best_case(@day.city), bike_in(@day), way.moves)
   }
 
+  claim if result is some(way) and way.is_mapped and follows_job_off_canal(self) {
+    way.minutes == ways.riding_time(@day.city, bike_in(@day), way.moves)
+  }
+
   job = try @followed
+  proof outlook.mapped_ways_take_their_time(@day, @shown_load(), job)
   Outlook.new(@day, @shown_load()).way_for(job)
+}
+
+spec fn follows_job_off_canal(game: App) -> Bool {
+  game.followed is some(job) and outlook.has_doors_off_canal(game.day.city, job)
 }
 
 spec fn can_steer(game: App) -> Bool {
@@ -177,11 +186,22 @@ pub fn App.handle(edit self, command: Command) {
     else => day.only_lapses(old @day, @day)
   }
 
-  // g rides just when the drawn way is mapped, and then takes the time that was worked out for it,
-  // unless the job or the day ends first. At any other time it leaves the day alone.
+  // **Bridges.** An arrow takes 8 more minutes just when it rides onto one.
+  claim if command is :arrow(direction)
+      and can_steer(old self)
+      and (old @day).verdict(direction) is :clear {
+    @day.clock == old @day.clock + ways.move_time(@day.city, bike_in(old @day), direction)
+  }
+
+  // g rides just when the drawn way is mapped, and then takes what its moves cost in the real city,
+  // unless the job or the day ends first. With no door in the canal's column, that's the time that
+  // was worked out for it. At any other time it leaves the day alone.
   claim if command is :go {
     if is_free_in(old self, :riding) and (old self).followed_way() is some(way) and way.is_mapped {
-      @followed is none or @phase() is :evening or @day.clock == old @day.clock + way.minutes
+      if @followed is not none and @phase() is not :evening {
+        @day.clock == old @day.clock + ways.riding_time(@day.city, bike_in(old @day), way.moves)
+          and (@day.clock == old @day.clock + way.minutes or not follows_job_off_canal(old self))
+      }
     } else {
       identical(@day, old @day) and @followed == old @followed
     }

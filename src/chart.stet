@@ -38,23 +38,29 @@ pub fn Chart.best_case(self, town: City) -> City {
         town.at(spot)
       } else if not (1 <= spot.x <= 23 and 1 <= spot.y <= 13) {
         :building
-      } else if any y in 0..15 { @shows_water(town, Spot { x: spot.x, y }) } {
+      } else if @knows_canal_at(town, spot.x) {
         :bridge(true)
       } else {
         :avenue
       }
   }
 
-  water = city.spots().filter(spot => @shows_water(town, spot))
+  has_canal = List.filled_by(city.columns, x => @knows_canal_at(town, x))
   City.of(spot => {
     if @has(spot) { return town.at(spot) }
     if not city.is_within_edge(spot) { return :building }
-    if water.any(each => each.x == spot.x) { :bridge(true) } else { :avenue }
+    if has_canal[spot.x] { :bridge(true) } else { :avenue }
   })
 }
 
-fn Chart.shows_water(self, town: City, spot: Spot) -> Bool {
-  town.at(spot) is :canal and @has(spot)
+fn Chart.knows_canal_at(self, town: City, x: Int) -> Bool {
+  claim result == any y in 0..15 { @has(Spot { x, y }) and town.at(Spot { x, y }) is :canal }
+
+  for y in 0..city.rows {
+    if town.at(Spot { x, y }) is :canal and @has(Spot { x, y }) { return true }
+  }
+
+  false
 }
 
 pub fn Chart.percent_mapped(self, town: City) -> Int {

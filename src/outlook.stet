@@ -96,9 +96,49 @@ spec fn has_no_road_on_edge(town: City) -> Bool {
   }
 }
 
+spec fn has_straight_canal(town: City) -> Bool {
+  every water: Spot {
+    every road: Spot {
+      if town.at(water) is :canal and road.x == water.x and town.at(road).is_road() {
+        town.at(road) is :bridge(_)
+      }
+    }
+  }
+}
+
+// A door counts as mapped, so a time would be wrong if one could hide a bridge, or pass for one.
+pub spec fn has_doors_off_canal(town: City, job: Job) -> Bool {
+  every spot: Spot {
+    if town.at(spot) is :canal | :bridge(_) { spot.x != job.from.x and spot.x != job.to.x }
+  }
+}
+
+// **Bridges.** A mapped way counts just the bridges that it really crosses.
+pub proof fn mapped_ways_take_their_time(today: Day, load: Pile, job: Job) {
+  spec prospects = Outlook.new(today, load)
+  claim if has_doors_off_canal(today.city, job)
+      and prospects.way_for(job) is some(way)
+      and way.is_mapped {
+    way.minutes == riding_time(today.city, bike_in(today), way.moves)
+  }
+
+  if has_doors_off_canal(today.city, job) and prospects.way_for(job) is some(way) {
+    ways.takes_as_long_in_charted(
+      prospects.hoped,
+      today.city,
+      today.chart,
+      load,
+      way.start,
+      way.moves,
+      prospects.next_door(job),
+    )
+  }
+}
+
 // **True times.** A time without a question mark is that of a way in the real city, plus digging.
 pub proof fn mapped_times_are_exact(today: Day, load: Pile, job: Job) {
   require today.chart.has(today.spot), today.city.at(job.to) is :avenue | :lane
+  require has_doors_off_canal(today.city, job)
 
   spec prospects = Outlook.new(today, load)
   claim if load.jobs().find(job) is some(index)
@@ -112,6 +152,7 @@ pub proof fn mapped_times_are_exact(today: Day, load: Pile, job: Job) {
           + 10 * load.burying(index).size
   }
 
+  mapped_ways_take_their_time(today, load, job)
   if prospects.way_for(job) is some(way) {
     ways.leads_in_charted(
       prospects.hoped, today.city, today.chart, load, way.start, way.moves, job.to,
@@ -122,7 +163,8 @@ pub proof fn mapped_times_are_exact(today: Day, load: Pile, job: Job) {
 // **True times.** If any moves really take the load to an address, its row has a time, and they
 // don't beat it.
 pub proof fn deliveries_cant_be_beaten(today: Day, load: Pile, job: Job, moves: [Direction]) {
-  require has_no_road_on_edge(today.city), handling.fits(load, today.city.at(today.spot))
+  require has_no_road_on_edge(today.city), has_straight_canal(today.city)
+  require handling.fits(load, today.city.at(today.spot))
   require leads(today.city, load, bike_in(today), moves, job.to), moves.size <= longest_list
 
   spec prospects = Outlook.new(today, load)
@@ -134,6 +176,7 @@ pub proof fn deliveries_cant_be_beaten(today: Day, load: Pile, job: Job, moves: 
           + 10 * load.burying(index).size
   }
 
+  hopes_for_the_best(today, load)
   ways.leads_in_more_open(today.city, prospects.hoped, load, bike_in(today), moves, job.to)
 }
 
@@ -147,7 +190,8 @@ pub proof fn pickups_cant_be_beaten(
   heading: Direction,
   onward: [Direction],
 ) {
-  require has_no_road_on_edge(today.city), handling.fits(load, today.city.at(today.spot))
+  require has_no_road_on_edge(today.city), has_straight_canal(today.city)
+  require handling.fits(load, today.city.at(today.spot))
   require today.offers.has(job), not load.jobs().has(job), today.city.at(job.from).is_road()
   require there.size <= longest_list, onward.size <= longest_list
   require leads(today.city, load, bike_in(today), there, job.from)
@@ -169,7 +213,7 @@ pub proof fn pickups_cant_be_beaten(
 }
 
 proof fn hopes_for_the_best(today: Day, load: Pile) {
-  require has_no_road_on_edge(today.city)
+  require has_no_road_on_edge(today.city), has_straight_canal(today.city)
 
   claim ways.is_as_open(Outlook.new(today, load).hoped, today.city)
 }

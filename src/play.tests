@@ -106,6 +106,10 @@ test "whatever a rider does, the screen makes sense and there's a way home" (
     open = game.day.open_jobs()
     expect Set.of(open.map(each => each.tag)).size == open.size
     expect Set.of(open.flat_map(each => [each.from, each.to])).size == 2 * open.size
+    expect open.all(each => {
+      [each.from, each.to].all(door => game.day.city.at(Spot { x: door.x, y: 0 }) is not :canal)
+    })
+
     expect view.draw(game).text().contains("Fares ${game.day.earnings()}")
     expect tui.display_width(wording.message(game).0) <= 80
   }

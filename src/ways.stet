@@ -43,7 +43,7 @@ pub spec fn riding_time(town: City, from: Pose, moves: [Direction]) -> Int {
   move_time(town, from, move) + riding_time(town, from.after(move), moves[1..])
 }
 
-spec fn move_time(town: City, from: Pose, move: Direction) -> Int {
+pub spec fn move_time(town: City, from: Pose, move: Direction) -> Int {
   usual = if right_of(right_of(move)) == from.heading { 6 } else { 2 }
   if town.at(from.spot.next(move)) is :bridge(_) { usual + 8 } else { usual }
 }
@@ -365,5 +365,30 @@ pub proof fn leads_in_charted(
       and can_move(town, load, from, moves[0])
       and chart.has(from.after(moves[0]).spot) {
     leads_in_charted(town, other, chart, load, from.after(moves[0]), moves[1..], door)
+  }
+}
+
+// Such a way takes just as long in both cities, unless its door is on a bridge in either.
+pub proof fn takes_as_long_in_charted(
+  town: City,
+  other: City,
+  chart: Chart,
+  load: Pile,
+  from: Pose,
+  moves: [Direction],
+  door: Spot,
+) {
+  require every spot: Spot {
+    if chart.has(spot) { other.at(spot) == town.at(spot) }
+  }
+
+  require town.at(door) is not :bridge(_), other.at(door) is not :bridge(_)
+
+  claim if leads(town, load, from, moves, door) and stays_on(chart, from, moves) {
+    riding_time(other, from, moves) == riding_time(town, from, moves)
+  }
+
+  if moves.first() is some(move) and can_move(town, load, from, move) {
+    takes_as_long_in_charted(town, other, chart, load, from.after(move), moves[1..], door)
   }
 }
