@@ -31,18 +31,20 @@ It needs a UTF-8 terminal of at least 80 by 24, and opens on a page that explain
 - **Digging.** Items never overlap or float, and one that lies directly on another counts as resting on it. Nothing leaves the pile while something rests on it. A delivery lifts only what's in its way, and leaves the rest where it was. Each item lifted costs 10 minutes, whether to deliver, to repack or after a spill. Only riding, lifting and spilling take time.
 - **No surprise spills.** The bike tips only when the last command raised a warning about that move, and this one is a yes. No key but y is read as a yes, and neither the help nor the results can be up during a warning.
 - **Corners.** Lean is the sum of each item's weight times its distance from the middle, and an item strapped to a side adds lean toward that side. A move that fits would tip the bike just when the lean is over 24, or when it's over 6 and the bike turns away from its heavy side in a square that isn't an avenue or a market. While riding, an arrow raises a warning about such a move, and makes any other that fits.
+- **Bridges.** A move takes 2 minutes, or 6 to turn back, and just 8 more if it's onto a bridge, whatever the load. A move that's refused or flagged takes none, and a spill takes 20 minutes and 10 an item wherever it was heading. A bridge admits what any open road does. That the bridges are just the roads in the canal's column is only tested.
 - **Fares.** No job is lost track of or doubled during a day. Only a delivery pays: for an item that was on the bike, at its address, in full if it's on time and half if it's late. Cargo that's brought there before closing is taken however late it is. The day ends just when it's 18:00 or no job is open, and never on a job that's still on time. The day's total is the sum of those payments, and is what goes on record when the next day starts.
 - **Losing cargo.** A job is lost only if nobody picked it up by its deadline, or at a yes to a question about it. A yes to leaving an item loses only that one, and a spill breaks just the eggs, cake, mirror and television. Cargo that's left goes back on offer just when it's at its own door, up to and including the minute that it's due.
 - **Quitting.** At any time of day, the results included, the quit command only asks, and the game quits just at a yes to that question. The help can't cover it. Asking and answering leave the map, the fares and the day as they were. At the results, commands for riding or packing do nothing, and a yes with no question or help up starts the next day. Ctrl-C, a signal, and q in a window that's too small go around the question.
-- **Fair work.** When a job is phoned in, there's a way for an empty bike from the rider to the cargo, and a way on that fits the cargo on top. Riding them, with one turn back before each, ends by the deadline and before 18:00.
-- **True times.** For cargo aboard, a time without a question mark is that of a way that the real city neither refuses nor flags, plus the digging. No run of moves with that load beats a job's time, or gets through where there's said to be no way. For a waiting job, that includes the ride on with its cargo alone on top. This supposes that the map's edge is never road, that doors are on open road and that the bike's own square is mapped, which are only tested.
+- **Fair work.** When a job is phoned in, there's a way for an empty bike from the rider to the cargo, and a way on that fits the cargo on top. Riding them, with their bridges and one turn back before each, ends by the deadline and before 18:00.
+- **True times.** For cargo aboard, a time without a question mark is that of a way that the real city neither refuses nor flags, plus the digging. No run of moves with that load beats a job's time, or gets through where there's said to be no way. For a waiting job, that includes the ride on with its cargo alone on top. This supposes that the map's edge is never road, that every road in the canal's column is a bridge, that doors are on open road outside that column and that the bike's own square is mapped, which are only tested.
 - **No peeking.** All that ways and times are worked out from is the same for two cities that differ only under the fog.
-- **Riding with g.** g rides only when the followed way is mapped and no question or page is up, and otherwise leaves the day alone. If the job is still followed afterward and the day isn't over, it has taken just that way's minutes. It never changes the load, the fares or the count of spills. Following a job takes no time.
+- **Riding with g.** g rides only when the followed way is mapped and no question or page is up, and otherwise leaves the day alone. If the job is still followed afterward and the day isn't over, it has taken just what that way's moves cost, bridges included. That's the time that was worked out for the way, supposing again that the job's doors aren't in the canal's column. It never changes the load, the fares or the count of spills. Following a job takes no time.
 
 The proofs stop at the game's state, and say nothing of what's drawn. They cover calls that return, and don't rule out a panic. They take the cargo's sizes and weights, and what it means to hang from something, as given.
 
 ## What's only tested
 - That the screen shows the warnings, questions, signs, costs and score, and that each day's total is printed on the way out. In generated cities, the flags and the quoted costs are compared with what then happens.
+- That bridges are drawn, and that the list of moves gives a bridge's cost. In generated cities, that's compared with what each bridge then charges, from both banks. Also that bridges change none of the morning's jobs, fares or deadlines.
 - That the warning and the crash name just what a spill breaks, that each side names just the jobs that it would bury, and that the board says what each job is under. These are compared with what then happens, for every mix of fragile cargo and for generated loads. The counts at the results are tested too.
 - That the board shows each job's time, in red if it's late, and the map and the list of moves the followed way. In generated cities, the times are compared with a slow model, with the real city and with the delivery that follows, and the screen with that of a city that differs under the fog. The model also checks that a mapped way comes first among equals.
 - That g leaves the day just as the same arrows would, ends at the door, and stops early only when its job is withdrawn or the day ends.
@@ -53,6 +55,6 @@ The proofs stop at the game's state, and say nothing of what's drawn. They cover
 - Which item a new one hangs from at a side, and so how high it sits.
 - That there are jobs on offer at all, that no two open ones share a letter or an address, and that really riding a new job, with all its turns, delivers it on time.
 - That an empty bike can reach every road, and that a rider can always get home by leaving cargo behind, unless the day ends first. These are tried in generated cities.
-- That combining jobs pays. Over cities 0 to 7, a robot that weighs fares against time earns at least a quarter more with up to three jobs aboard than with one, and a robot that heads for the nearest door a fifth more. Both know the whole map.
+- That combining jobs pays. Over cities 0 to 7, a robot that weighs fares against time earns at least a quarter more with up to three jobs aboard than with one, and a robot that heads for the nearest door a fifth more. Both know the whole map, and allow for bridges.
 
 That an action suits the moment, such as riding only when nothing is on the ground, is checked at run time. So is each of g's moves being clear.
