@@ -22,25 +22,27 @@ It needs a UTF-8 terminal of at least 80 by 24, and opens on a page that explain
 - Riding onto a bridge `##` takes 8 more minutes whatever your load, so gather jobs before you cross the canal. It adds nothing to a fare.
 - With a lean over 6, you can turn tightly only toward the heavy side. Over 24, any move tips the bike. Such moves are marked `!!`, and are made only if you then press y.
 - Jobs often run the same way, and you can carry several at once.
-- Each job's row says when you'd deliver it if you went for it now. `09:20?` means that the way isn't all mapped, so it may take longer. Times count the bridges, and expect one in the canal's column once you've seen its water. `no way`, and a time after the deadline, are red. While you're strapping an item on, the times are for the side that you've chosen.
+- Each job's row says when you'd deliver it if you went for it now. `09:20?` means that the way isn't all mapped, so it may take longer. A waiting job may take longer even with no `?`, if you have other cargo aboard or must turn back at the pickup. Times count the bridges, and expect one in the canal's column once you've seen its water. `no way`, and a time after the deadline, are red. While you're strapping an item on, the times are for the side that you've chosen.
 - The way for the job that you follow is drawn with arrows, and underlined where it crosses a sign, a bridge, a door or fog.
 - At the day's results, y starts the next day. Nothing is saved, so q always asks before it quits.
 
 ## What's proved
 - **Fit.** The whole load, with each item at its cargo's size, always fits the square that the bike is in. A move is blocked only if the load doesn't fit the next square, and strapping is refused only if it wouldn't fit this one. While riding, a waiting job can be picked up at its own door whatever the load, and nowhere else.
 - **Digging.** Items never overlap or float, and one that lies directly on another counts as resting on it. Nothing leaves the pile while something rests on it. A delivery lifts only what's in its way, and leaves the rest where it was. Each item lifted costs 10 minutes, whether to deliver, to repack or after a spill. Only riding, lifting and spilling take time.
-- **No surprise spills.** The bike tips only when the last command raised a warning about that move, and this one is a yes. No key but y is read as a yes, and neither the help nor the results can be up during a warning.
+- **No surprise spills.** The bike tips only if you say yes straight after a warning about that move. Only y counts as a yes, and neither the help nor the results can cover the warning.
 - **Corners.** Lean is the sum of each item's weight times its distance from the middle, and an item strapped to a side adds lean toward that side. A move that fits would tip the bike just when the lean is over 24, or when it's over 6 and the bike turns away from its heavy side in a square that isn't an avenue or a market. While riding, an arrow raises a warning about such a move, and makes any other that fits.
 - **Bridges.** A move takes 2 minutes, or 6 to turn back, and just 8 more if it's onto a bridge, whatever the load. A move that's refused or flagged takes none, and a spill takes 20 minutes and 10 an item wherever it was heading. A bridge admits what any open road does. That the bridges are just the roads in the canal's column is only tested.
 - **Fares.** No job is lost track of or doubled during a day. Only a delivery pays: for an item that was on the bike, at its address, in full if it's on time and half if it's late. Cargo that's brought there before closing is taken however late it is. The day ends just when it's 18:00 or no job is open, and never on a job that's still on time. The day's total is the sum of those payments, and is what goes on record when the next day starts.
 - **Losing cargo.** A job is lost only if nobody picked it up by its deadline, or at a yes to a question about it. A yes to leaving an item loses only that one, and a spill breaks just the eggs, cake, mirror and television. Cargo that's left goes back on offer just when it's at its own door, up to and including the minute that it's due.
 - **Quitting.** At any time of day, the results included, the quit command only asks, and the game quits just at a yes to that question. The help can't cover it. Asking and answering leave the map, the fares and the day as they were. At the results, commands for riding or packing do nothing, and a yes with no question or help up starts the next day. Ctrl-C, a signal, and q in a window that's too small go around the question.
 - **Fair work.** When a job is phoned in, there's a way for an empty bike from the rider to the cargo, and a way on that fits the cargo on top. Riding them, with their bridges and one turn back before each, ends by the deadline and before 18:00.
-- **True times.** For cargo aboard, a time without a question mark is that of a way that the real city neither refuses nor flags, plus the digging. No run of moves with that load beats a job's time, or gets through where there's said to be no way. For a waiting job, that includes the ride on with its cargo alone on top. This supposes that the map's edge is never road, that every road in the canal's column is a bridge, that doors are on open road outside that column and that the bike's own square is mapped, which are only tested.
-- **No peeking.** All that ways and times are worked out from is the same for two cities that differ only under the fog.
-- **Riding with g.** g rides only when the followed way is mapped and no question or page is up, and otherwise leaves the day alone. If the job is still followed afterward and the day isn't over, it has taken just what that way's moves cost, bridges included. That's the time that was worked out for the way, supposing again that the job's doors aren't in the canal's column. It never changes the load, the fares or the count of spills. Following a job takes no time.
+- **True times.** For cargo aboard, a time with no `?` is for a way that the real city neither refuses nor flags. That load has no quicker way, and none at all where the row says `no way`, and it can't beat a time with a `?` either. That a time counts just the digging that you'll then pay for is only tested. A waiting job's time is proved only as a best case: you can't beat it by riding there with your load, and on with that cargo alone on top.
+- **No peeking.** What's really under the fog makes no difference to any way or time.
+- **Riding with g.** g rides only when the followed way is mapped and no question or page is up, and otherwise leaves the day alone. If you're still following the job afterward and the day isn't over, the ride took just the time that was worked out for that way, bridges included. g never changes the load, the fares or the count of spills. Following a job takes no time.
 
-The proofs stop at the game's state, and say nothing of what's drawn. They cover calls that return, and don't rule out a panic. They take the cargo's sizes and weights, and what it means to hang from something, as given.
+What's proved of times, g's included, relies on four things that are only tested: the map's edge is never road, every road in the canal's column is a bridge, doors are on open road outside that column, and the bike's own square is mapped.
+
+The proofs stop at the game's state, and say nothing of what's drawn. They don't rule out the program crashing or hanging. They take the cargo's sizes and weights, and what it means to hang from something, as given.
 
 ## What's only tested
 - That the screen shows the warnings, questions, signs, costs and score, and that each day's total is printed on the way out. In generated cities, the flags and the quoted costs are compared with what then happens.
