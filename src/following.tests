@@ -20,7 +20,7 @@ pub fn times(screen: Frame) -> List<Text> {
 }
 
 // The letters of the jobs whose times are red.
-fn red_times(screen: Frame) -> Text {
+pub fn red_times(screen: Frame) -> Text {
   rows = screen.runs()[16..22]
   var letters = ""
   for row, time in times(screen) {
