@@ -1,5 +1,5 @@
 // Compares the times and ways on the screen with a slow model, and with what then happens.
-import ./app { App }
+import ./app { App, Command }
 import ./city { Terrain }
 import ./grid { Direction, Spot }
 import ./handling
@@ -129,10 +129,15 @@ fn check_ride(game: App, job: Job) {
   expect by_g.day == by_arrows.day and by_g.question is none
   if by_g.phase() is :evening or not by_g.day.open_jobs().has(job) { return }
   expect by_g.day.spot == door
-  if is_aboard {
-    by_g.handle(:act)
-    expect by_g.day.deliveries.last() is some(delivery)
-      and delivery.job == job
-      and schedule.time_text(delivery.time) == shown_time(game, job)
+  shown = shown_time(game, job)
+  if not is_aboard {
+    if shown.ends_with("?") or shown == "no way" or not today.load.items.is_empty() { return }
+    for command in [Command.act, :arrow(:north), :act, :go] { by_g.handle(command) }
+    if by_g.phase() is :evening { return }
   }
+
+  by_g.handle(:act)
+  expect by_g.day.deliveries.last() is some(delivery)
+    and delivery.job == job
+    and schedule.time_text(delivery.time) == shown
 }

@@ -160,6 +160,32 @@ pub proof fn mapped_times_are_exact(today: Day, load: Pile, job: Job) {
   }
 }
 
+// **True promises.** A waiting job's time without a question mark is that of one ride in the real
+// city: by the drawn way to its door, and on from there as the bike then faces.
+pub proof fn sure_pickups_are_exact(today: Day, load: Pile, job: Job) {
+  require today.chart.has(today.spot), has_doors_off_canal(today.city, job)
+  require today.city.at(job.from) is :avenue | :lane, today.city.at(job.to) is :avenue | :lane
+
+  spec prospects = Outlook.new(today, load)
+  claim if not load.jobs().has(job) and prospects.forecast(job) is some(:at(minute, true)) {
+    prospects.way_for(job) is some(way)
+      and way.is_mapped
+      and leads(today.city, load, bike_in(today), way.moves, job.from)
+      and any onward: [Direction] {
+        leads(today.city, alone_on_top(job), at_door(today, job, way.moves), onward, job.to)
+          and minute
+            == today.clock
+              + riding_time(today.city, bike_in(today), way.moves)
+              + riding_time(today.city, at_door(today, job, way.moves), onward)
+      }
+  }
+}
+
+// The bike at a waiting job's door, after those moves have taken it there.
+spec fn at_door(today: Day, job: Job, moves: [Direction]) -> Pose {
+  Pose { spot: job.from, heading: ways.heading_after(bike_in(today), moves) }
+}
+
 // **True times.** If any moves really take the load to an address, its row has a time, and they
 // don't beat it.
 pub proof fn deliveries_cant_be_beaten(today: Day, load: Pile, job: Job, moves: [Direction]) {

@@ -325,8 +325,15 @@ test "a job with the day's last deadline is paid in full on the last move that m
 
 type Visits = List<(u8, Side)> where it.size <= 8
 
-// On the second day, most of the city is mapped. Lifting two items off tries the times while
-// packing, with other cargo on the ground.
+// By then, most of the city is mapped.
+fn second_morning(seed: u32) -> App {
+  var game = App.new(seed)
+  courier.work_all_day(edit game, 1)
+  game.handle(:yes)
+  game
+}
+
+// Lifting two items off tries the times while packing, with other cargo on the ground.
 test "each time is the model's and can't be beaten, and g rides just as the arrows would" (
   seed: u32,
   is_second_day: Bool,
@@ -334,12 +341,7 @@ test "each time is the model's and can't be beaten, and g rides just as the arro
   side: Side,
 ) {
   set_time_limit(120s)
-  var game = App.new(seed)
-  if is_second_day {
-    courier.work_all_day(edit game, 1)
-    game.handle(:yes)
-  }
-
+  var game = if is_second_day { second_morning(seed) } else { App.new(seed) }
   for (door, chosen) in visits {
     take_step(edit game, :visit(door, chosen))
     if game.phase() is :riding { foresight.check_rides(game) }
@@ -348,5 +350,20 @@ test "each time is the model's and can't be beaten, and g rides just as the arro
   for command in [Command.lift, :lift, :arrow(courier.arrow_for(side)), :act] {
     if game.phase() is not :evening { foresight.check_times(game) }
     game.handle(command)
+  }
+}
+
+test "from anywhere, an empty bike delivers each waiting job at just the time that's promised" (
+  seed: u32,
+  is_second_day: Bool,
+  stops: [u8; 2],
+) {
+  set_time_limit(120s)
+  var game = if is_second_day { second_morning(seed) } else { App.new(seed) }
+  junctions = city.junctions()
+  for stop in stops {
+    courier.ride_to(edit game, junctions[stop % junctions.size])
+    foresight.check_times(game)
+    foresight.check_rides(game)
   }
 }

@@ -48,6 +48,11 @@ pub spec fn move_time(town: City, from: Pose, move: Direction) -> Int {
   if town.at(from.spot.next(move)) is :bridge(_) { usual + 8 } else { usual }
 }
 
+// Which way the bike faces once it has made the moves.
+pub spec fn heading_after(from: Pose, moves: [Direction]) -> Direction {
+  moves.last() else from.heading
+}
+
 // Whether each square between the first and the last is on the chart.
 pub spec fn stays_on(chart: Chart, from: Pose, moves: [Direction]) -> Bool {
   if moves.size <= 1 { return true }
