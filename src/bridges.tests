@@ -41,7 +41,7 @@ test "riding onto a bridge takes what the list of moves says, and riding off the
 test "a way goes round by land when that's quicker than over the canal and back" {
   var game = App.new(7)
   screen = press(edit game, "dddd{"\t".repeat(6)}")
-  expect marked_rows(screen) == "F" and times(screen)[5] == "09:16?" and marked_moves(screen) == "←"
+  expect marked_rows(screen) == "F" and times(screen)[5] == "09:20?" and marked_moves(screen) == "←"
 }
 
 test "a way over a bridge underlines it, and g delivers at the time that was shown" {
@@ -73,7 +73,7 @@ test "a waiting job's time counts a bridge on the way to it, and one on the way 
   expect times(press(edit game, ""))[4] == "09:08?"
   there = press(edit game, "{"\t".repeat(5)}g")
   expect message(there) == "Space picks up the goat (E)."
-  expect clock(there) == "08:20" and times(there)[4] == "09:08?"
+  expect clock(there) == "08:20" and times(there)[4] == "09:12?"
 }
 
 test "times count no bridge until the canal comes into sight" {

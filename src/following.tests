@@ -56,7 +56,7 @@ pub fn clock(screen: Frame) -> Text {
 test "each of the morning's jobs has a time" {
   var game = App.new(7)
   screen = press(edit game, "")
-  expect times(screen) == ["08:40?", "09:08?", "09:04?", "09:12?", "08:36?", "08:48?"]
+  expect times(screen) == ["08:40?", "09:08?", "09:04?", "09:12?", "08:36?", "08:52?"]
   expect red_times(screen).is_empty()
 }
 
@@ -79,7 +79,7 @@ test "a time includes the digging that the chosen side would add" {
 test "a time is red if it's after that job's deadline" {
   var game = App.new(7)
   screen = press(edit game, "ad".repeat(19))
-  expect clock(screen) == "11:44" and times(screen)[..2] == ["12:28?", "12:48?"]
+  expect clock(screen) == "11:44" and times(screen)[..2] == ["12:32?", "12:48?"]
   expect red_times(screen).has('A') and not red_times(screen).has('B')
 }
 
@@ -182,7 +182,7 @@ pub const hung_on_the_left = "aaaassaa a ssaawwaa a "
 test "g takes a lopsided load the long way around, with no warning" {
   var game = App.new(7)
   hung = press(edit game, hung_on_the_left)
-  expect clock(hung) == "08:32" and times(hung)[2..5] == ["09:46?", "09:28?", "09:40"]
+  expect clock(hung) == "08:32" and times(hung)[2..5] == ["09:46?", "09:28?", "09:44"]
   following = press(edit game, "\t".repeat(5))
   expect marked_rows(following) == "E" and marked_moves(following) is "←" | "↓"
   there = press(edit game, "g")

@@ -22,30 +22,35 @@ fn canal_column(game: App, knowledge: Knowledge) -> Int? {
   city.spots().first_where(spot => terrain(game, knowledge, spot) is :canal)?.x
 }
 
-// The minutes that the quickest way takes, and whether any that's as quick is wholly mapped. This
-// goes minute by minute through all the places that the bike could be. With no heading, it sets off
-// in any direction.
-fn model_way(
+data ModelWay { minutes: Int, last_heading: Direction, is_mapped: Bool }
+
+// The quickest ways. This goes minute by minute through all the places that the bike could be.
+fn model_ways(
   game: App,
   knowledge: Knowledge,
   load: Pile,
   from: Spot,
-  facing: Direction?,
+  facing: Direction,
   door: Spot,
-) -> (Int, Bool)? {
-  var due = Map<Int, List<(Spot, Direction?, Bool)>>(), seen = Set<(Spot, Direction?, Bool)>()
+) -> List<ModelWay> {
+  var due = Map<Int, List<(Spot, Direction, Bool)>>(), seen = Set<(Spot, Direction, Bool)>()
   due[0] = [(from, facing, true)]
   canal_x = canal_column(game, knowledge)
   var minute = 0
   while not due.is_empty() {
     places = due.swap_remove(minute) else []
-    arrived = places.filter(place => place.0 == door)
-    if not arrived.is_empty() { return (minute, arrived.any(place => place.2)) }
+    arrived = Set.of(places.filter(place => place.0 == door))
+    if not arrived.is_empty() {
+      return arrived.map(place => {
+        ModelWay { minutes: minute, last_heading: place.1, is_mapped: place.2 }
+      })
+    }
+
     for (spot, heading, is_mapped) in places {
       if seen.has((spot, heading, is_mapped)) { continue }
       seen.add((spot, heading, is_mapped))
       for move in Direction.all {
-        (next, turn) = (spot.next(move), (heading else move).turn_to(move))
+        (next, turn) = (spot.next(move), heading.turn_to(move))
         (here, ahead) = (terrain(game, knowledge, spot), terrain(game, knowledge, next))
         if handling.judge(load, here, turn, ahead) is not :clear { continue }
         is_still_mapped = is_mapped and (next == door or game.day.chart.has(next))
@@ -58,23 +63,44 @@ fn model_way(
     minute += 2
   }
 
-  none
+  []
+}
+
+// A way to a job's next door, and for a waiting job the way on from there, if there's one.
+data ModelTrip { there: ModelWay, onward: ModelWay? }
+
+// The quickest trip that begins with a quickest way to the next door. Mapped ways come first.
+fn model_trip(game: App, knowledge: Knowledge, job: Job) -> ModelTrip? {
+  today = game.day
+  load = game.shown_load()
+  is_aboard = load.jobs().has(job)
+  door = if is_aboard { job.to } else { job.from }
+  var alone = Pile.new(), trips = List<ModelTrip>()
+  alone.strap(job, :top)
+  for there in model_ways(game, knowledge, load, today.spot, today.heading, door) {
+    trips.push(ModelTrip { there, onward: none })
+    if is_aboard { continue }
+    for onward in model_ways(game, knowledge, alone, door, there.last_heading, job.to) {
+      trips.push(ModelTrip { there, onward })
+    }
+  }
+
+  trips.min_by(trip => match trip.onward {
+    some(onward) => (0, onward.minutes, not trip.there.is_mapped, not onward.is_mapped)
+    none => (1, 0, not trip.there.is_mapped, false)
+  })
 }
 
 // When the job would be delivered, and whether that's by a mapped way.
 fn model_time(game: App, knowledge: Knowledge, job: Job) -> (Int, Bool)? {
-  today = game.day
+  ModelTrip { there, onward } = try model_trip(game, knowledge, job)
+  arrival = game.day.clock + there.minutes
   var load = game.shown_load()
   if load.jobs().find(job) is some(index) {
-    (minutes, is_mapped) = try model_way(game, knowledge, load, today.spot, today.heading, job.to)
-    return (today.clock + minutes + 10 * load.unload(index).size, is_mapped)
+    return (arrival + 10 * load.unload(index).size, there.is_mapped)
   }
 
-  var alone = Pile.new()
-  alone.strap(job, :top)
-  there = try model_way(game, knowledge, load, today.spot, today.heading, job.from)
-  onward = try model_way(game, knowledge, alone, job.from, none, job.to)
-  (today.clock + there.0 + onward.0, there.1 and onward.1)
+  onward.map(way => (arrival + way.minutes, there.is_mapped and way.is_mapped))
 }
 
 fn shown_time(game: App, job: Job) -> Text {
@@ -115,7 +141,7 @@ fn check_ride(game: App, job: Job) {
   door = if is_aboard { job.to } else { job.from }
   var by_g = copy game, by_arrows = copy game
   by_g.handle(:go)
-  if model_way(game, :charted, today.load, today.spot, today.heading, door) is not some((_, true)) {
+  if model_trip(game, :charted, job)?.there.is_mapped != true {
     expect by_g.day == today and by_g.notice is some(:no_way(_) | :way_not_mapped(_))
     return
   }

@@ -46,39 +46,115 @@ fn Outlook.next_door(self, job: Job) -> Spot {
 }
 
 pub fn Outlook.way_for(self, job: Job) -> Way? {
+  claim if result is some(way) {
+    ways.is_way(way, @hoped, @chart, @load, @bike, @next_door(job))
+  }
+
   claim if @covers(job) {
     ways.is_unbeaten(result, @hoped, @load, @bike, @next_door(job))
   }
 
   if not @covers(job) { return none }
-  ways.quickest(@hoped, @chart, @load, @bike.spot, [@bike.heading], @next_door(job))
+  if not @load.jobs().has(job) and @trip_for(job) is some(trip) { return trip.there }
+  ways.quickest(@hoped, @chart, @load, @bike, @next_door(job))
 }
 
 pub fn Outlook.forecast(self, job: Job) -> Forecast? {
   claim (result is none) == not @covers(job)
 
   if not @covers(job) { return none }
-  way = @way_for(job) else return :no_way
-  arrival = @clock + way.minutes
   if @load.jobs().find(job) is some(index) {
-    return :at(arrival + schedule.per_item_lifted * @load.burying(index).size, way.is_mapped)
+    way = @way_for(job) else return :no_way
+    digging = schedule.per_item_lifted * @load.burying(index).size
+    return :at(@clock + way.minutes + digging, way.is_mapped)
   }
 
-  onward = @way_on(job) else return :no_way
-  :at(arrival + onward.minutes, way.is_mapped and onward.is_mapped)
+  trip = @trip_for(job) else return :no_way
+  :at(@clock + trip.minutes(), trip.there.is_mapped and trip.onward.is_mapped)
 }
 
-// The way from a waiting job's door to its address, setting off in any direction.
-fn Outlook.way_on(self, job: Job) -> Way? {
-  claim every heading: Direction {
-    ways.is_unbeaten(result, @hoped, alone_on_top(job), Pose { spot: job.from, heading }, job.to)
+// The way to a waiting job's door, and the way on from there with that cargo alone on top.
+data Trip { there: Way, onward: Way }
+
+fn Trip.minutes(self) -> Int { @there.minutes + @onward.minutes }
+
+// Of the quickest ways to the door, this takes one that makes the whole trip quickest. Among those,
+// a mapped way there counts for more than a mapped way on, since g can ride it.
+fn Outlook.trip_for(self, job: Job) -> Trip? {
+  claim if result is some(trip) { @is_trip(trip, job) }
+  claim every there: [Direction] {
+    every onward: [Direction] {
+      if @delivers(job, there, onward) {
+        result is some(trip)
+          and trip.there.minutes + trip.onward.minutes <= @time_of(job, there, onward)
+      }
+    }
   }
 
-  ways.quickest(@hoped, @chart, alone_on_top(job), job.from, Direction.all, job.to)
+  approaches = ways.all_quickest(@hoped, @chart, @load, @bike, job.from)
+  var trips = List<Trip>()
+  for done, there in approaches {
+    invariant every trip in trips { @is_trip(trip, job) }
+    invariant every way in approaches[..done] {
+      every onward: [Direction] {
+        if @delivers(job, way.moves, onward) {
+          any trip in trips {
+            trip.there.minutes + trip.onward.minutes <= @time_of(job, way.moves, onward)
+          }
+        }
+      }
+    }
+
+    door = Pose { spot: job.from, heading: there.last_heading() }
+    onward = ways.quickest(@hoped, @chart, alone_on_top(job), door, job.to) else continue
+    trips.push(Trip { there, onward })
+  }
+
+  // Slower ways to the door needn't be tried.
+  prove every way in approaches {
+    every there: [Direction] {
+      every onward: [Direction] {
+        if @delivers(job, there, onward) and way.minutes < riding_time(@hoped, @bike, there) {
+          @delivers(job, way.moves, onward)
+            and @time_of(job, way.moves, onward) <= @time_of(job, there, onward)
+        }
+      }
+    }
+  } by {
+    spec alone = alone_on_top(job)
+    ways.detours_never_pay(@hoped, @load, @bike, way.moves, there, job.from, alone, onward, job.to)
+  }
+
+  trips.min_by(trip => {
+    (trip.minutes(), trip.there.unmapped_squares(@chart), trip.onward.unmapped_squares(@chart))
+  })
+}
+
+spec fn Outlook.is_trip(self, trip: Trip, job: Job) -> Bool {
+  door = at_door(job, @bike, trip.there.moves)
+  ways.is_way(trip.there, @hoped, @chart, @load, @bike, job.from)
+    and ways.is_unbeaten(trip.there, @hoped, @load, @bike, job.from)
+    and ways.is_way(trip.onward, @hoped, @chart, alone_on_top(job), door, job.to)
+}
+
+// Whether the first moves fetch a waiting job, and the others take it on to its address.
+spec fn Outlook.delivers(self, job: Job, there: [Direction], onward: [Direction]) -> Bool {
+  leads(@hoped, @load, @bike, there, job.from)
+    and leads(@hoped, alone_on_top(job), at_door(job, @bike, there), onward, job.to)
+}
+
+spec fn Outlook.time_of(self, job: Job, there: [Direction], onward: [Direction]) -> Int {
+  riding_time(@hoped, @bike, there) + riding_time(@hoped, at_door(job, @bike, there), onward)
+}
+
+// The bike at a waiting job's door, after those moves have taken it there.
+spec fn at_door(job: Job, from: Pose, moves: [Direction]) -> Pose {
+  Pose { spot: job.from, heading: ways.heading_after(from, moves) }
 }
 
 fn alone_on_top(job: Job) -> Pile {
   claim result.items is [item] and item.job == job and item.side is :top
+  claim pile.moment(result.items) == 0
 
   var load = Pile.new()
   load.strap(job, :top)
@@ -172,18 +248,28 @@ pub proof fn sure_pickups_are_exact(today: Day, load: Pile, job: Job) {
       and way.is_mapped
       and leads(today.city, load, bike_in(today), way.moves, job.from)
       and any onward: [Direction] {
-        leads(today.city, alone_on_top(job), at_door(today, job, way.moves), onward, job.to)
+        leads(
+          today.city,
+          alone_on_top(job),
+          at_door(job, bike_in(today), way.moves),
+          onward,
+          job.to,
+        )
           and minute
             == today.clock
               + riding_time(today.city, bike_in(today), way.moves)
-              + riding_time(today.city, at_door(today, job, way.moves), onward)
+              + riding_time(today.city, at_door(job, bike_in(today), way.moves), onward)
       }
   }
-}
 
-// The bike at a waiting job's door, after those moves have taken it there.
-spec fn at_door(today: Day, job: Job, moves: [Direction]) -> Pose {
-  Pose { spot: job.from, heading: ways.heading_after(bike_in(today), moves) }
+  if not load.jobs().has(job) and prospects.trip_for(job) is some(trip) {
+    (hoped, town, chart) = (prospects.hoped, today.city, today.chart)
+    (there, onward, alone) = (trip.there, trip.onward, alone_on_top(job))
+    ways.leads_in_charted(hoped, town, chart, load, there.start, there.moves, job.from)
+    ways.takes_as_long_in_charted(hoped, town, chart, load, there.start, there.moves, job.from)
+    ways.leads_in_charted(hoped, town, chart, alone, onward.start, onward.moves, job.to)
+    ways.takes_as_long_in_charted(hoped, town, chart, alone, onward.start, onward.moves, job.to)
+  }
 }
 
 // **True times.** If any moves really take the load to an address, its row has a time, and they
@@ -206,14 +292,13 @@ pub proof fn deliveries_cant_be_beaten(today: Day, load: Pile, job: Job, moves: 
   ways.leads_in_more_open(today.city, prospects.hoped, load, bike_in(today), moves, job.to)
 }
 
-// **True times.** The same goes for a waiting job, however the bike is facing when it sets off with
-// that cargo alone on top.
+// **True times.** The same goes for a waiting job, by any way to its door and any way on with that
+// cargo alone on top.
 pub proof fn pickups_cant_be_beaten(
   today: Day,
   load: Pile,
   job: Job,
   there: [Direction],
-  heading: Direction,
   onward: [Direction],
 ) {
   require has_no_road_on_edge(today.city), has_straight_canal(today.city)
@@ -221,10 +306,10 @@ pub proof fn pickups_cant_be_beaten(
   require today.offers.has(job), not load.jobs().has(job), today.city.at(job.from).is_road()
   require there.size <= longest_list, onward.size <= longest_list
   require leads(today.city, load, bike_in(today), there, job.from)
-  require leads(today.city, alone_on_top(job), Pose { spot: job.from, heading }, onward, job.to)
+  require leads(today.city, alone_on_top(job), at_door(job, bike_in(today), there), onward, job.to)
 
   spec prospects = Outlook.new(today, load)
-  spec door = Pose { spot: job.from, heading }
+  spec door = at_door(job, bike_in(today), there)
   claim if prospects.forecast(job) returns shown {
     shown is some(:at(minute, _))
       and minute

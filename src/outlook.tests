@@ -1,13 +1,13 @@
 import ./sketch { day_with, job_for }
 
 test "a waiting job's time is for my load to its door, and then for its cargo alone" {
-  // The hens can't turn right at the start, and the carpet can't go through the alley.
+  // The hens can't turn right at the start, and the carpet has to turn back to avoid the alley.
   var today = day_with(["..3.", "...."], [(:hens, :left)])
   job = job_for(:b, :carpet, from: 1, to: 3)
   today.post(job)
   prospects = Outlook.new(today, today.load)
   expect prospects.way_for(job)?.moves == [:south, :east, :north]
-  expect prospects.forecast(job) == :at(schedule.opening + 10 + 8, true)
+  expect prospects.forecast(job) == :at(schedule.opening + 10 + 4 + 8, true)
 }
 
 test "a waiting job has a way to its door even if there's none on from there" {

@@ -25,6 +25,16 @@ pub fn Way.squares(self) -> List<Spot> {
   squares
 }
 
+pub fn Way.last_heading(self) -> Direction {
+  claim result == heading_after(@start, @moves)
+
+  @moves.last() else @start.heading
+}
+
+pub fn Way.unmapped_squares(self, chart: Chart) -> Int {
+  @squares().count(spot => not chart.has(spot))
+}
+
 // Whether the moves end at the door, and none of them is refused or flagged.
 pub spec fn leads(town: City, load: Pile, from: Pose, moves: [Direction], door: Spot) -> Bool {
   move = moves.first() else return from.spot == door
@@ -57,6 +67,14 @@ pub spec fn heading_after(from: Pose, moves: [Direction]) -> Direction {
 pub spec fn stays_on(chart: Chart, from: Pose, moves: [Direction]) -> Bool {
   if moves.size <= 1 { return true }
   chart.has(from.after(moves[0]).spot) and stays_on(chart, from.after(moves[0]), moves[1..])
+}
+
+// Whether the way leads to the door, and what it says of itself is true.
+pub spec fn is_way(way: Way, town: City, chart: Chart, load: Pile, from: Pose, door: Spot) -> Bool {
+  way.start == from
+    and leads(town, load, from, way.moves, door)
+    and way.minutes == riding_time(town, from, way.moves)
+    and way.is_mapped == stays_on(chart, from, way.moves)
 }
 
 // Whether any moves that lead to the door take at least as long as the way that was found.
@@ -113,22 +131,24 @@ fn Arrivals.set(edit self, pose: Pose, arrival: Arrival) {
   @slots[slot_of(pose)] = arrival
 }
 
-fn Arrivals.best_at(self, spot: Spot) -> Pose? {
-  claim if result is some(best) { best.spot == spot and @at(best) is not none }
+fn Arrivals.soonest_at(self, spot: Spot) -> Int? {
   claim every heading: Direction {
     if @at(Pose { spot, heading }) is some(arrival) {
-      result is some(best) and is_reached_by(self, best, arrival.minutes)
+      result is some(least) and least <= arrival.minutes
     }
   }
 
-  var best: Pose? = none
-  for heading in Direction.all {
-    pose = Pose { spot, heading }
-    arrival = @at(pose) else continue
-    if best is not some(rival) or arrival.beats(@at(rival)) { best = pose }
+  claim if result is some(least) {
+    any heading: Direction { @at(Pose { spot, heading })?.minutes == least }
   }
 
-  best
+  var soonest: Int? = none
+  for heading in Direction.all {
+    arrival = @at(Pose { spot, heading }) else continue
+    if soonest is not some(rival) or arrival.minutes < rival { soonest = arrival.minutes }
+  }
+
+  soonest
 }
 
 spec fn is_reached_by(arrivals: Arrivals, pose: Pose, minutes: Int) -> Bool {
@@ -145,18 +165,11 @@ spec fn is_settled(arrivals: Arrivals, town: City, load: Pile, pose: Pose) -> Bo
   }
 }
 
-// Whether what's been found for this pose is a start, or a move on from something else that has.
-spec fn is_founded(
-  arrivals: Arrivals,
-  town: City,
-  load: Pile,
-  from: Spot,
-  headings: [Direction],
-  pose: Pose,
-) -> Bool {
+// Whether what's been found for this pose is the start, or a move on from something else that has.
+spec fn is_founded(arrivals: Arrivals, town: City, load: Pile, from: Pose, pose: Pose) -> Bool {
   here = arrivals.at(pose) else return true
   here.minutes >= 0 and match here.before {
-    none => pose.spot == from and headings.has(pose.heading)
+    none => pose == from
     some(heading) => {
       before = Pose { spot: pose.spot.previous(pose.heading), heading }
       can_move(town, load, before, pose.heading)
@@ -179,13 +192,11 @@ proof fn none_is_quicker(
   require is_reached_by(arrivals, from, minutes)
 
   claim if leads(town, load, from, moves, door) {
-    any heading: Direction {
-      is_reached_by(
-        arrivals,
-        Pose { spot: door, heading },
-        minutes + riding_time(town, from, moves),
-      )
-    }
+    is_reached_by(
+      arrivals,
+      Pose { spot: door, heading: heading_after(from, moves) },
+      minutes + riding_time(town, from, moves),
+    )
   }
 
   if moves.first() is some(move) and can_move(town, load, from, move) {
@@ -194,55 +205,85 @@ proof fn none_is_quicker(
   }
 }
 
-// The bike may start with any of the `headings`. Among ways that are equally quick, this returns
-// one with the fewest squares that aren't on the chart.
-pub fn quickest(
-  town: City,
-  chart: Chart,
-  load: Pile,
-  from: Spot,
-  headings: [Direction],
-  door: Spot,
-) -> Way? {
-  claim if result is some(way) {
-    way.start.spot == from
-      and headings.has(way.start.heading)
-      and leads(town, load, way.start, way.moves, door)
-      and way.minutes == riding_time(town, way.start, way.moves)
-      and way.is_mapped == stays_on(chart, way.start, way.moves)
+// Among ways that are equally quick, this returns one with the fewest squares that aren't on the
+// chart.
+pub fn quickest(town: City, chart: Chart, load: Pile, from: Pose, door: Spot) -> Way? {
+  claim if result is some(way) { is_way(way, town, chart, load, from, door) }
+  claim is_unbeaten(result, town, load, from, door)
+
+  all_quickest(town, chart, load, from, door).min_by(way => way.unmapped_squares(chart))
+}
+
+// The quickest ways to the door, one for each heading that such a way can arrive with. Each has the
+// fewest squares that aren't on the chart, of those that arrive that way.
+pub fn all_quickest(town: City, chart: Chart, load: Pile, from: Pose, door: Spot) -> List<Way> {
+  require city.is_inside(from.spot)
+
+  claim every way in result {
+    is_way(way, town, chart, load, from, door) and is_unbeaten(way, town, load, from, door)
   }
 
-  claim every heading in headings {
-    is_unbeaten(result, town, load, Pose { spot: from, heading }, door)
-  }
-
-  arrivals = explore(town, chart, load, from, headings)
-  prove every heading in headings {
-    every moves: [Direction] {
-      if leads(town, load, Pose { spot: from, heading }, moves, door) {
-        any last: Direction {
-          is_reached_by(
-            arrivals,
-            Pose { spot: door, heading: last },
-            riding_time(town, Pose { spot: from, heading }, moves),
-          )
-        }
+  claim every moves: [Direction] {
+    if leads(town, load, from, moves, door) {
+      any way in result {
+        way.minutes < riding_time(town, from, moves)
+          or heading_after(from, way.moves) == heading_after(from, moves)
       }
     }
-  } by {
-    none_is_quicker(arrivals, town, load, Pose { spot: from, heading }, 0, moves, door)
   }
 
-  // The way is built backward from its end.
-  end = try arrivals.best_at(door)
-  spec least = arrivals.at(end)?.minutes else 0
-  var way = Way { start: end, moves: [], minutes: 0, is_mapped: true }
-  while arrivals.at(way.start)?.before is some(heading) {
-    // What's been built leads to the door, and leaves enough time to get to where it starts.
-    invariant leads(town, load, way.start, way.moves, door)
-    invariant is_reached_by(arrivals, way.start, least - way.minutes)
+  arrivals = explore(town, chart, load, from)
+  prove every moves: [Direction] {
+    if leads(town, load, from, moves, door) {
+      is_reached_by(
+        arrivals,
+        Pose { spot: door, heading: heading_after(from, moves) },
+        riding_time(town, from, moves),
+      )
+    }
+  } by {
+    none_is_quicker(arrivals, town, load, from, 0, moves, door)
+  }
 
-    prove is_founded(arrivals, town, load, from, headings, way.start)
+  least = arrivals.soonest_at(door) else return []
+  var found = List<Way>()
+  for done, heading in Direction.all {
+    invariant every way in found {
+      is_way(way, town, chart, load, from, door) and way.minutes <= least
+    }
+
+    invariant every each in Direction.all[..done] {
+      if arrivals.at(Pose { spot: door, heading: each })?.minutes == least {
+        any way in found { heading_after(from, way.moves) == each }
+      }
+    }
+
+    end = Pose { spot: door, heading }
+    if arrivals.at(end)?.minutes == least {
+      found.push(arrivals.way_to(end, town, chart, load, from))
+    }
+  }
+
+  found
+}
+
+// The way is built backward from its end.
+fn Arrivals.way_to(self, end: Pose, town: City, chart: Chart, load: Pile, from: Pose) -> Way {
+  proved require @at(end) is not none
+  proved require every pose: Pose { is_founded(self, town, load, from, pose) }
+
+  spec least = @at(end)?.minutes else 0
+  claim is_way(result, town, chart, load, from, end.spot)
+  claim result.minutes <= least and heading_after(from, result.moves) == end.heading
+
+  var way = Way { start: end, moves: [], minutes: 0, is_mapped: true }
+  while @at(way.start)?.before is some(heading) {
+    // What's been built leads to the door, and leaves enough time to get to where it starts.
+    invariant is_way(way, town, chart, load, way.start, end.spot)
+    invariant heading_after(way.start, way.moves) == end.heading
+    invariant is_reached_by(self, way.start, least - way.minutes)
+
+    prove is_founded(self, town, load, from, way.start)
     Pose { spot, heading: move } = way.start
     way.is_mapped = way.is_mapped and (way.moves.is_empty() or chart.has(spot))
     way.start = Pose { spot: spot.previous(move), heading }
@@ -254,45 +295,28 @@ pub fn quickest(
 }
 
 // A pose is looked at again whenever a better way to it turns up.
-fn explore(town: City, chart: Chart, load: Pile, from: Spot, headings: [Direction]) -> Arrivals {
-  claim every heading in headings { is_reached_by(result, Pose { spot: from, heading }, 0) }
+fn explore(town: City, chart: Chart, load: Pile, from: Pose) -> Arrivals {
+  claim is_reached_by(result, from, 0)
   claim every pose: Pose { is_settled(result, town, load, pose) }
-  claim every pose: Pose { is_founded(result, town, load, from, headings, pose) }
+  claim every pose: Pose { is_founded(result, town, load, from, pose) }
 
   var arrivals = Arrivals { slots: List.filled(poses, none) }, pending = Deque<Pose>()
-  for done, heading in headings {
-    invariant every each in headings[..done] {
-      is_reached_by(arrivals, Pose { spot: from, heading: each }, 0)
-    }
-
-    invariant every each: Pose { arrivals.at(each) is none or pending.has(each) }
-    invariant every each: Pose { is_founded(arrivals, town, load, from, headings, each) }
-
-    start = Pose { spot: from, heading }
-    arrivals.set(start, Arrival { minutes: 0, unmapped: 0, before: none })
-    pending.push_back(start)
-  }
-
+  arrivals.set(from, Arrival { minutes: 0, unmapped: 0, before: none })
+  pending.push_back(from)
   while pending.pop_front() is some(pose) {
-    invariant every each in headings {
-      is_reached_by(arrivals, Pose { spot: from, heading: each }, 0)
-    }
-
+    invariant is_reached_by(arrivals, from, 0)
     invariant every each: Pose { is_settled(arrivals, town, load, each) or pending.has(each) }
-    invariant every each: Pose { is_founded(arrivals, town, load, from, headings, each) }
+    invariant every each: Pose { is_founded(arrivals, town, load, from, each) }
 
     here = arrivals.at(pose) else panic("a pending pose has been reached")
     unmapped = here.unmapped + Int(not chart.has(pose.spot))
     for done, move in Direction.all {
-      invariant every each in headings {
-        is_reached_by(arrivals, Pose { spot: from, heading: each }, 0)
-      }
-
+      invariant is_reached_by(arrivals, from, 0)
       invariant every each: Pose {
         each == pose or is_settled(arrivals, town, load, each) or pending.has(each)
       }
 
-      invariant every each: Pose { is_founded(arrivals, town, load, from, headings, each) }
+      invariant every each: Pose { is_founded(arrivals, town, load, from, each) }
       invariant arrivals.at(pose) == here
       invariant every each in Direction.all[..done] {
         if can_move(town, load, pose, each) {
@@ -304,13 +328,65 @@ fn explore(town: City, chart: Chart, load: Pile, from: Spot, headings: [Directio
       minutes = here.minutes + minutes_for(town, pose, move)
       arrival = Arrival { minutes, unmapped, before: pose.heading }
       if arrival.beats(arrivals.at(next)) and is_clear(town, load, pose, move) {
+        spec before = arrivals
         arrivals.set(next, arrival)
+        prove is_founded(arrivals, town, load, from, next)
+        prove every each: Pose {
+          if each != next { is_founded(arrivals, town, load, from, each) }
+        } by {
+          prove is_founded(before, town, load, from, each)
+        }
+
         pending.push_back(next)
       }
     }
   }
 
   arrivals
+}
+
+// A slower way to a door never makes up for it by arriving with a better heading. It loses at least
+// 4 minutes, and for a load with no lean the worst heading costs just 4.
+pub proof fn detours_never_pay(
+  town: City,
+  load: Pile,
+  from: Pose,
+  quick: [Direction],
+  slow: [Direction],
+  door: Spot,
+  steady: Pile,
+  onward: [Direction],
+  address: Spot,
+) {
+  require city.is_inside(from.spot), pile.moment(steady.items) == 0
+
+  spec after_quick = Pose { spot: door, heading: heading_after(from, quick) }
+  spec after_slow = Pose { spot: door, heading: heading_after(from, slow) }
+  claim if leads(town, load, from, quick, door)
+      and leads(town, load, from, slow, door)
+      and riding_time(town, from, quick) < riding_time(town, from, slow)
+      and leads(town, steady, after_slow, onward, address) {
+    leads(town, steady, after_quick, onward, address)
+      and riding_time(town, from, quick) + riding_time(town, after_quick, onward)
+        <= riding_time(town, from, slow) + riding_time(town, after_slow, onward)
+  }
+
+  times_go_in_fours(town, load, from, quick, door)
+  times_go_in_fours(town, load, from, slow, door)
+}
+
+// Give or take a multiple of 4, a way's time depends only on the squares at its ends.
+proof fn times_go_in_fours(town: City, load: Pile, from: Pose, moves: [Direction], door: Spot) {
+  require city.is_inside(from.spot)
+
+  spec squares = door.x - from.spot.x + door.y - from.spot.y
+  claim if leads(town, load, from, moves, door) {
+    (riding_time(town, from, moves) - 2 * squares).floor_mod(4) == 0
+  }
+
+  if moves.first() is some(move) and can_move(town, load, from, move) {
+    times_go_in_fours(town, load, from.after(move), moves[1..], door)
+  }
 }
 
 // Whether each square of `other` is the same as in `town`, or is no road in `town`, or is open
@@ -346,7 +422,7 @@ pub proof fn leads_in_more_open(
 }
 
 // A way that stays on the chart is a way in any city that agrees with the chart, and has an open
-// road at the door.
+// road at the door. A load with no lean can also start from a square that isn't on the chart.
 pub proof fn leads_in_charted(
   town: City,
   other: City,
@@ -360,7 +436,8 @@ pub proof fn leads_in_charted(
     if chart.has(spot) { other.at(spot) == town.at(spot) }
   }
 
-  require other.at(door) is :avenue | :lane, moves.is_empty() or chart.has(from.spot)
+  require other.at(door) is :avenue | :lane
+  require moves.is_empty() or chart.has(from.spot) or pile.moment(load.items) == 0
 
   claim if leads(town, load, from, moves, door) and stays_on(chart, from, moves) {
     leads(other, load, from, moves, door)
