@@ -29,3 +29,16 @@ test "of two ways to a door that are as quick, g takes the one that makes the tr
   delivered = press(edit game, "  g ")
   expect clock(delivered) == "09:16" and message(delivered).starts_with("Delivered the television")
 }
+
+test "with cargo aboard, a waiting job's time has a ?, and g still rides to its door" {
+  var game = App.new(395)
+  expect times(press(edit game, "ssssssaaaa  \t"))[0] == "09:24?"
+  there = press(edit game, "g")
+  expect clock(there) == "08:44" and message(there) == "Space picks up the sofa (A)."
+}
+
+test "so it has while I'm choosing a side for the first item" {
+  var game = App.new(395)
+  expect times(press(edit game, "ssssssaaaa "))[0] == "09:24?"
+  expect times(press(edit game, "x"))[0] == "09:24"
+}
