@@ -91,7 +91,7 @@ fn model_trip(game: App, knowledge: Knowledge, job: Job) -> ModelTrip? {
   })
 }
 
-// When the job would be delivered, and whether that's by a mapped way.
+// When the job would be delivered, and whether that's sure.
 fn model_time(game: App, knowledge: Knowledge, job: Job) -> (Int, Bool)? {
   ModelTrip { there, onward } = try model_trip(game, knowledge, job)
   arrival = game.day.clock + there.minutes
@@ -100,7 +100,8 @@ fn model_time(game: App, knowledge: Knowledge, job: Job) -> (Int, Bool)? {
     return (arrival + 10 * load.unload(index).size, there.is_mapped)
   }
 
-  onward.map(way => (arrival + way.minutes, there.is_mapped and way.is_mapped))
+  has_cargo = not game.day.load.items.is_empty() or game.phase() is :packing
+  onward.map(way => (arrival + way.minutes, there.is_mapped and way.is_mapped and not has_cargo))
 }
 
 fn shown_time(game: App, job: Job) -> Text {
@@ -116,8 +117,8 @@ pub fn check_times(game: App) {
     shown = shown_time(game, job)
     if is_refused or not (game.day.offers.has(job) or load.jobs().has(job)) {
       expect shown == ""
-    } else if model_time(game, :charted, job) is some((minute, is_mapped)) {
-      expect shown == "{schedule.time_text(minute)}{if is_mapped { "" } else { "?" }}"
+    } else if model_time(game, :charted, job) is some((minute, is_sure)) {
+      expect shown == "{schedule.time_text(minute)}{if is_sure { "" } else { "?" }}"
       expect model_time(game, :real, job) is not some((best, _)) or minute <= best
     } else {
       expect shown == "no way" and model_time(game, :real, job) is none
@@ -157,7 +158,7 @@ fn check_ride(game: App, job: Job) {
   expect by_g.day.spot == door
   shown = shown_time(game, job)
   if not is_aboard {
-    if shown.ends_with("?") or shown == "no way" or not today.load.items.is_empty() { return }
+    if shown.ends_with("?") or shown == "no way" { return }
     for command in [Command.act, :arrow(:north), :act, :go] { by_g.handle(command) }
     if by_g.phase() is :evening { return }
   }

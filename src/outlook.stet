@@ -237,14 +237,16 @@ pub proof fn mapped_times_are_exact(today: Day, load: Pile, job: Job) {
 }
 
 // **True promises.** A waiting job's time without a question mark is that of one ride in the real
-// city: by the drawn way to its door, and on from there as the bike then faces.
+// city: by the drawn way to its door, and on from there as the bike then faces. The way on is for
+// the load that the rider would really have, with that cargo strapped on top.
 pub proof fn sure_pickups_are_exact(today: Day, load: Pile, job: Job) {
   require today.chart.has(today.spot), has_doors_off_canal(today.city, job)
   require today.city.at(job.from) is :avenue | :lane, today.city.at(job.to) is :avenue | :lane
 
   spec prospects = Outlook.new(today, load)
   claim if not load.jobs().has(job) and prospects.forecast(job) is some(:at(minute, true)) {
-    prospects.way_for(job) is some(way)
+    load.items.is_empty()
+      and prospects.way_for(job) is some(way)
       and way.is_mapped
       and leads(today.city, load, bike_in(today), way.moves, job.from)
       and any onward: [Direction] {
