@@ -48,7 +48,7 @@ None.
 - The next day has the same city and keeps the map. Nothing is saved between runs, and each day's fares are printed on the way out.
 - A way is a run of moves, from the bike's square and heading, that the load can make with no refusal and no warning. Unmapped squares count as open road with room to turn wide, except on the map's edge, which is never road. Once any of the canal's water is mapped, those in its column also count as bridges. A door at either end counts as mapped.
 - The game uses the quickest way, and among equals the one with the fewest unmapped squares. To a waiting job's door, it first takes those of the equals that make the whole trip quickest, and then goes by the unmapped squares on the way there, and last by those on the way on.
-- The time for cargo aboard is the way to its address, plus the digging. For a waiting job it's the way to its door with the present load, plus the way on with that cargo alone on top, setting off with the heading that the bike arrives with. It has a `?` unless all of that is mapped, and can pass 18:00.
+- The time for cargo aboard is the way to its address, plus the digging. For a waiting job it's the way to its door with the present load, plus the way on with that cargo alone on top, setting off with the heading that the bike arrives with. A time has a `?` unless all of that is mapped, and can pass 18:00. A waiting job's also has one whenever there's cargo on the bike, or I'm choosing a side for some.
 - While packing, ways and times are for the load with the chosen side. Other cargo on the ground has none, and nor does any job if that side would be refused.
 - Tab follows the next open job by letter, and after the last, none. A job is followed until it's delivered, lost or withdrawn, so also when it's picked up, lifted off or handed back. Each day starts with none.
 - The followed job's way leads to its `+` while it waits, and then to its address. Its drawing hides no sign, bridge, door, `!!` or fog. A square that it crosses twice shows the earlier move.

@@ -67,9 +67,9 @@ fn deadline_for(job: Job, now: Int) -> (Text, Style) {
 }
 
 fn time_for(job: Job, forecast: Forecast) -> (Text, Style) {
-  :at(minute, is_mapped) = forecast else return ("no way", palette.bad)
+  :at(minute, is_sure) = forecast else return ("no way", palette.bad)
   (
-    "{schedule.time_text(minute)}{if is_mapped { "" } else { "?" }}",
+    "{schedule.time_text(minute)}{if is_sure { "" } else { "?" }}",
     if minute > job.due { palette.bad } else { palette.strong },
   )
 }

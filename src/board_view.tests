@@ -11,7 +11,7 @@ test "the board says what each job pays, when it's due, when it'd arrive and wha
     "A rice   ↔2 ∩1 40kg $10 by 12:00 08:22  under BC",
     "B palm   ↔1 ∩3 20kg $10 by 12:00 no way under C",
     "C eggs   ↔2 ∩1 10kg $10 by 12:00 no way aboard",
-    "D sofa   ↔6 ∩2 80kg $10 by 12:00 08:02  waiting",
+    "D sofa   ↔6 ∩2 80kg $10 by 12:00 08:02? waiting",
     "E goat   ↔3 ∩2 30kg  $5 late!           on ground",
   ]
 }

@@ -182,7 +182,7 @@ pub const hung_on_the_left = "aaaassaa a ssaawwaa a "
 test "g takes a lopsided load the long way around, with no warning" {
   var game = App.new(7)
   hung = press(edit game, hung_on_the_left)
-  expect clock(hung) == "08:32" and times(hung)[2..5] == ["09:46?", "09:28?", "09:44"]
+  expect clock(hung) == "08:32" and times(hung)[2..5] == ["09:46?", "09:28?", "09:44?"]
   following = press(edit game, "\t".repeat(5))
   expect marked_rows(following) == "E" and marked_moves(following) is "←" | "↓"
   there = press(edit game, "g")
@@ -235,7 +235,8 @@ test "the line of keys and the help explain times, Tab and g, with nothing cut o
   expect press(edit game, "").text().lines()[23]
     == "arrows ride  Space pick up/deliver  Tab follow  g go  r repack  ? help  q quit"
   help = press(edit game, "?").text()
-  expect help.contains("if you went now, in red if\n") and help.contains("isn't all mapped.\n")
+  expect help.contains("if you went now, in red if late. A ?\n")
+  expect help.contains("means the way isn't all mapped, or it's a pickup and you have cargo.\n")
   expect help.contains("that you follow  ")
     and help.contains("Tab     follow a job, or while packing,\n")
   expect help.contains("g       go to its door, by a mapped way\n")

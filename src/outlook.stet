@@ -10,7 +10,7 @@ import ./schedule
 import ./ways { Pose, Way, leads, riding_time }
 
 // When a job would be delivered if the rider went for it now.
-pub type Forecast = at(minute: Int, is_mapped: Bool) | no_way
+pub type Forecast = at(minute: Int, is_sure: Bool) | no_way
 
 // **No peeking.** This has the best city that the chart allows, and not the real one.
 pub type Outlook {
@@ -70,7 +70,10 @@ pub fn Outlook.forecast(self, job: Job) -> Forecast? {
   }
 
   trip = @trip_for(job) else return :no_way
-  :at(@clock + trip.minutes(), trip.there.is_mapped and trip.onward.is_mapped)
+
+  // There's no knowing how the rider would pack it along with other cargo.
+  is_sure = trip.there.is_mapped and trip.onward.is_mapped and @load.items.is_empty()
+  :at(@clock + trip.minutes(), is_sure)
 }
 
 // The way to a waiting job's door, and the way on from there with that cargo alone on top.

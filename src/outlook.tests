@@ -7,7 +7,7 @@ test "a waiting job's time is for my load to its door, and then for its cargo al
   today.post(job)
   prospects = Outlook.new(today, today.load)
   expect prospects.way_for(job)?.moves == [:south, :east, :north]
-  expect prospects.forecast(job) == :at(schedule.opening + 10 + 4 + 8, true)
+  expect prospects.forecast(job) == :at(schedule.opening + 10 + 4 + 8, false)
 }
 
 test "a waiting job has a way to its door even if there's none on from there" {

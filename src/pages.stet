@@ -17,8 +17,8 @@ const help_text = """
             Past {max_lean}, any move tips the bike. You're always warned first.
   Bridges   Riding onto a bridge (##) takes {schedule.per_bridge} more minutes, whatever your load.
   Fares     A late delivery pays half. A spill breaks anything fragile.
-  Times     Each job's row says when you'd deliver it if you went now, in red if
-            that's late or there's no way. A ? means the way isn't all mapped.
+  Times     When you'd deliver each job if you went now, in red if late. A ?
+            means the way isn't all mapped, or it's a pickup and you have cargo.
   """
 
 pub fn draw_help(edit frame: Frame) {
