@@ -3,18 +3,17 @@ import extra/tui { Frame }
 import ./app { App }
 import ./following { clock, message, press, red_times, times }
 
-// What the board says that each job pays, from A to F.
-fn fares(screen: Frame) -> List<Text> {
-  screen.text().lines()[16..22].map(line => {
-    copy line.char_list()[20..23].map(each => "{each}").join("").trim()
-  })
+// The fare and the time in a row of the board, where A's is 0.
+fn fare_and_time(screen: Frame, row: Int) -> (Text, Text) {
+  fare = screen.text().lines()[16 + row].char_list()[20..23].map(each => "{each}").join("")
+  (copy fare.trim(), times(screen)[row])
 }
 
 test "a waiting job's time counts turning back at its door" {
   var game = App.new(603)
   start = press(edit game, "aaaaaaaass  wwddddddddddssddssdd {"\t".repeat(6)}")
-  expect clock(start) == "09:20" and fares(start)[5] == "$15"
-  expect times(start)[5] == "11:04" and red_times(start).has('F')
+  expect clock(start) == "09:20" and fare_and_time(start, 5) == ("$15", "11:04")
+  expect red_times(start).has('F')
   there = press(edit game, "g")
   expect clock(there) == "10:16" and times(there)[5] == "11:04"
   delivered = press(edit game, "  g ")
@@ -41,4 +40,33 @@ test "so it has while I'm choosing a side for the first item" {
   var game = App.new(395)
   expect times(press(edit game, "ssssssaaaa "))[0] == "09:24?"
   expect times(press(edit game, "x"))[0] == "09:24"
+}
+
+test "a row says $0 if I'd reach its address at 18:00 or later" {
+  var game = App.new(7)
+  dusk = press(edit game, "aaaaaa  ddddwwddwwwwdadadad{"r ".repeat(51)}")
+  expect clock(dusk) == "17:48" and fare_and_time(dusk, 0) == ("$16", "17:50")
+  expect fare_and_time(dusk, 3) == ("$0", "18:18?") and fare_and_time(dusk, 2) == ("$12", "no way")
+  expect fare_and_time(press(edit game, "r "), 0) == ("$0", "18:00")
+}
+
+test "a row says $0 if I'd reach its door after the deadline, but not on that minute" {
+  var game = App.new(7)
+  screen = press(edit game, "ad".repeat(19))
+  expect clock(screen) == "11:44" and fare_and_time(screen, 2) == ("$10", "12:52?")
+  expect fare_and_time(screen, 0) == ("$0", "12:32?")
+    and fare_and_time(screen, 3) == ("$0", "12:56?")
+  expect fare_and_time(press(edit game, "ad"), 4) == ("$11", "12:32?")
+}
+
+// In city 7 this stacks the cake (E), the eggs and the mirror.
+const three_high = "dd  ssaassaassaawwwwaa  ssaawwaa  "
+
+test "digging that runs past 18:00 doesn't make a row say $0" {
+  var game = App.new(7)
+  dusk = press(edit game, "{three_high}{"r ".repeat(53)}")
+  expect clock(dusk) == "17:46" and fare_and_time(dusk, 4) == ("$5", "18:10")
+  var later = copy game
+  expect press(edit game, "aa ").text().contains("The day's fares came to $5.")
+  expect fare_and_time(press(edit later, "r "), 4) == ("$0", "18:20")
 }
