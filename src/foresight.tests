@@ -5,6 +5,7 @@ import ./grid { Direction, Spot }
 import ./handling
 import ./job { Job }
 import ./pile { Pile }
+import ./promises { fare_and_time }
 import ./schedule
 import ./view
 
@@ -104,24 +105,35 @@ fn model_time(game: App, knowledge: Knowledge, job: Job) -> (Int, Bool)? {
   onward.map(way => (arrival + way.minutes, there.is_mapped and way.is_mapped and not has_cargo))
 }
 
-fn shown_time(game: App, job: Job) -> Text {
-  row = view.draw(game).text().lines()[16 + Int(job.tag)].char_list()
-  row[33..39].map(each => "{each}").join("").trim()
+// Whether the trip that gives the job its time would come too late to be paid at all.
+fn model_misses(game: App, job: Job) -> Bool {
+  ModelTrip { there, onward } = model_trip(game, :charted, job) else return false
+  at_door = game.day.clock + there.minutes
+  if game.shown_load().jobs().has(job) { return at_door >= 18 * 60 }
+  onward is some(way) and (at_door > job.due or at_door + way.minutes >= 18 * 60)
 }
 
-// Each time has to be the model's, and no later than the best that the real city allows.
+// The fare and the time in the job's row.
+fn shown_for(game: App, job: Job) -> (Text, Text) {
+  fare_and_time(view.draw(game), Int(job.tag))
+}
+
+// Each time and fare has to be the model's, and the time no later than the best that the real city
+// allows.
 pub fn check_times(game: App) {
   load = game.shown_load()
   is_refused = handling.obstacle(load, game.day.city.at(game.day.spot)) is not none
   for job in game.day.open_jobs() {
-    shown = shown_time(game, job)
+    (fare, shown) = shown_for(game, job)
+    usual_fare = "${if game.day.clock > job.due { job.fare / 2 } else { job.fare }}"
     if is_refused or not (game.day.offers.has(job) or load.jobs().has(job)) {
-      expect shown == ""
+      expect shown == "" and fare == usual_fare
     } else if model_time(game, :charted, job) is some((minute, is_sure)) {
       expect shown == "{schedule.time_text(minute)}{if is_sure { "" } else { "?" }}"
+      expect fare == if model_misses(game, job) { "$0" } else { usual_fare }
       expect model_time(game, :real, job) is not some((best, _)) or minute <= best
     } else {
-      expect shown == "no way" and model_time(game, :real, job) is none
+      expect shown == "no way" and fare == usual_fare and model_time(game, :real, job) is none
     }
   }
 }
@@ -148,23 +160,27 @@ fn check_ride(game: App, job: Job) {
   }
 
   for move in game.followed_way()?.moves else panic("a way is drawn") {
-    if by_arrows.phase() is :evening or not by_arrows.day.open_jobs().has(job) { break }
+    if not is_still_on(by_arrows, job) { break }
     expect by_arrows.day.verdict(move) is :clear
     by_arrows.handle(:arrow(move))
   }
 
   expect by_g.day == by_arrows.day and by_g.question is none
-  if by_g.phase() is :evening or not by_g.day.open_jobs().has(job) { return }
-  expect by_g.day.spot == door
-  shown = shown_time(game, job)
-  if not is_aboard {
-    if shown.ends_with("?") or shown == "no way" { return }
-    for command in [Command.act, :arrow(:north), :act, :go] { by_g.handle(command) }
-    if by_g.phase() is :evening { return }
+  if is_still_on(by_g, job) { expect by_g.day.spot == door }
+  (fare, time) = shown_for(game, job)
+  if time.ends_with("?") or time == "no way" { return }
+
+  // A sure time is met, and the trip goes unpaid just when the row said so.
+  rest: List<Command> = if is_aboard { [:act] } else { [:act, :arrow(:north), :act, :go, :act] }
+  for command in rest {
+    if is_still_on(by_g, job) { by_g.handle(command) }
   }
 
-  by_g.handle(:act)
-  expect by_g.day.deliveries.last() is some(delivery)
-    and delivery.job == job
-    and schedule.time_text(delivery.time) == shown
+  delivery = by_g.day.deliveries[today.deliveries.size..].first_where(each => each.job == job)
+  expect (delivery is none) == (fare == "$0")
+  if delivery is some(made) { expect schedule.time_text(made.time) == time and made.paid > 0 }
+}
+
+fn is_still_on(game: App, job: Job) -> Bool {
+  game.phase() is not :evening and game.day.open_jobs().has(job)
 }

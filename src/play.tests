@@ -367,3 +367,30 @@ test "from anywhere, an empty bike delivers each waiting job at just the time th
     foresight.check_rides(game)
   }
 }
+
+type MinutesLeft = Int where 0 <= it <= 600
+
+// Deadlines fall all day, so the rider idles until some time before closing, with or without cargo.
+test "at any time of day, a row says $0 just when its trip goes unpaid" (
+  seed: u32,
+  pickups: [Side?; 2],
+  minutes_left: MinutesLeft,
+) {
+  set_time_limit(120s)
+  var game = second_morning(seed)
+  for pickup in pickups {
+    if pickup is some(side) { take_step(edit game, :visit(0, side)) }
+    if game.phase() is :packing { courier.give_up_next(edit game) }
+  }
+
+  while game.day.clock < schedule.closing - minutes_left - schedule.per_item_lifted {
+    if game.day.load.items.is_empty() {
+      turn_back(edit game)
+    } else {
+      for command in [Command.lift, :act] { game.handle(command) }
+    }
+  }
+
+  foresight.check_times(game)
+  foresight.check_rides(game)
+}

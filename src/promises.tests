@@ -4,7 +4,7 @@ import ./app { App }
 import ./following { clock, message, press, red_times, times }
 
 // The fare and the time in a row of the board, where A's is 0.
-fn fare_and_time(screen: Frame, row: Int) -> (Text, Text) {
+pub fn fare_and_time(screen: Frame, row: Int) -> (Text, Text) {
   fare = screen.text().lines()[16 + row].char_list()[20..23].map(each => "{each}").join("")
   (copy fare.trim(), times(screen)[row])
 }
