@@ -18,6 +18,7 @@ None.
 12. **Bridges.** Each ride onto a bridge costs just 8 more minutes, by an arrow or by g, and no other move costs more for it.
 13. **No surprise queues.** The list of moves tells me a bridge's cost before I pay it.
 14. **True promises.** A waiting job's time with no `?` is exact. If I reach its door by the deadline and the day lasts, then g, strapping it on top, and g again deliver it at just that minute. With that cargo on top, I can't beat it.
+15. **No false $0.** A row says `$0` only if the trip that it times can't pay.
 
 ## Other rules
 - An item at a side hangs level with whatever sticks out furthest there, and rests on that alone. One on top is lowered over the middle of the bike, and rests on all that it touches.
@@ -49,6 +50,7 @@ None.
 - A way is a run of moves, from the bike's square and heading, that the load can make with no refusal and no warning. Unmapped squares count as open road with room to turn wide, except on the map's edge, which is never road. Once any of the canal's water is mapped, those in its column also count as bridges. A door at either end counts as mapped.
 - The game uses the quickest way, and among equals the one with the fewest unmapped squares. To a waiting job's door, it first takes those of the equals that make the whole trip quickest, and then goes by the unmapped squares on the way there, and last by those on the way on.
 - The time for cargo aboard is the way to its address, plus the digging. For a waiting job it's the way to its door with the present load, plus the way on with that cargo alone on top, setting off with the heading that the bike arrives with. A time has a `?` unless all of that is mapped, and can pass 18:00. A waiting job's also has one whenever there's cargo on the bike, or I'm choosing a side for some.
+- A row that isn't `$0` has the fare that a delivery would pay this minute, even if its time is late, is `no way` or is missing.
 - While packing, ways and times are for the load with the chosen side. Other cargo on the ground has none, and nor does any job if that side would be refused.
 - Tab follows the next open job by letter, and after the last, none. A job is followed until it's delivered, lost or withdrawn, so also when it's picked up, lifted off or handed back. Each day starts with none.
 - The followed job's way leads to its `+` while it waits, and then to its address. Its drawing hides no sign, bridge, door, `!!` or fog. A square that it crosses twice shows the earlier move.

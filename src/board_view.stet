@@ -38,11 +38,13 @@ pub fn draw(today: Day, load: Pile, followed: Job? = none) -> Frame {
     }
 
     frame.put(9, row, "↔{cargo.width} ∩{cargo.height} {kilograms}kg", palette.plain)
-    frame.put(20, row, "${job.fare_at(today.clock)}".pad_start(3), palette.strong)
+    forecast = prospects.forecast(job)
+    fare = if forecast is some(:at(_, _, false)) { 0 } else { job.fare_at(today.clock) }
+    frame.put(20, row, "${fare}".pad_start(3), palette.strong)
     (deadline, deadline_style) = deadline_for(job, today.clock)
     frame.put(24, row, deadline, deadline_style)
-    if prospects.forecast(job) is some(forecast) {
-      (time, time_style) = time_for(job, forecast)
+    if forecast is some(known) {
+      (time, time_style) = time_for(job, known)
       frame.put(33, row, time, time_style)
     }
 
@@ -67,7 +69,7 @@ fn deadline_for(job: Job, now: Int) -> (Text, Style) {
 }
 
 fn time_for(job: Job, forecast: Forecast) -> (Text, Style) {
-  :at(minute, is_sure) = forecast else return ("no way", palette.bad)
+  :at(minute, is_sure, _) = forecast else return ("no way", palette.bad)
   (
     "{schedule.time_text(minute)}{if is_sure { "" } else { "?" }}",
     if minute > job.due { palette.bad } else { palette.strong },

@@ -23,8 +23,8 @@ test "a job isn't shown as late on the minute that it's due" {
 
 test "a time is red only once it's after the deadline" {
   job = job_for(:a, :eggs)
-  expect time_for(job, :at(job.due, true)) == ("12:00", palette.strong)
-  expect time_for(job, :at(job.due + 1, false)) == ("12:01?", palette.bad)
+  expect time_for(job, :at(job.due, true, true)) == ("12:00", palette.strong)
+  expect time_for(job, :at(job.due + 1, false, true)) == ("12:01?", palette.bad)
 }
 
 test "every cargo's name fits its column" {

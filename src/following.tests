@@ -230,13 +230,15 @@ test "g does nothing while packing, and leaves a notice up" {
   expect message(crash) == "Crash! Nothing broke." and press(edit game, "g").text() == crash.text()
 }
 
-test "the line of keys and the help explain times, Tab and g, with nothing cut off" {
+test "the line of keys and the help explain times, $0, Tab and g, with nothing cut off" {
   var game = App.new(7)
   expect press(edit game, "").text().lines()[23]
     == "arrows ride  Space pick up/deliver  Tab follow  g go  r repack  ? help  q quit"
   help = press(edit game, "?").text()
   expect help.contains("if you went now, in red if late. A ?\n")
   expect help.contains("means the way isn't all mapped, or it's a pickup and you have cargo.\n")
+  expect help.contains("fragile. A row\n")
+    and help.contains("says $0 if you'd miss the pickup, or not be at the address by 17:59.\n")
   expect help.contains("that you follow  ")
     and help.contains("Tab     follow a job, or while packing,\n")
   expect help.contains("g       go to its door, by a mapped way\n")

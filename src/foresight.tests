@@ -114,9 +114,7 @@ fn model_misses(game: App, job: Job) -> Bool {
 }
 
 // The fare and the time in the job's row.
-fn shown_for(game: App, job: Job) -> (Text, Text) {
-  fare_and_time(view.draw(game), Int(job.tag))
-}
+fn shown_for(game: App, job: Job) -> (Text, Text) { fare_and_time(view.draw(game), Int(job.tag)) }
 
 // Each time and fare has to be the model's, and the time no later than the best that the real city
 // allows.
@@ -178,7 +176,9 @@ fn check_ride(game: App, job: Job) {
 
   delivery = by_g.day.deliveries[today.deliveries.size..].first_where(each => each.job == job)
   expect (delivery is none) == (fare == "$0")
-  if delivery is some(made) { expect schedule.time_text(made.time) == time and made.paid > 0 }
+  if delivery is some(made) {
+    expect schedule.time_text(made.time) == time and made.paid > 0
+  }
 }
 
 fn is_still_on(game: App, job: Job) -> Bool {

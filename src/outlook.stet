@@ -9,8 +9,9 @@ import ./pile { Pile }
 import ./schedule
 import ./ways { Pose, Way, leads, riding_time }
 
-// When a job would be delivered if the rider went for it now.
-pub type Forecast = at(minute: Int, is_sure: Bool) | no_way
+// When a job would be delivered if the rider went for it now. It can't pay if it would be withdrawn
+// first, or the day would end.
+pub type Forecast = at(minute: Int, is_sure: Bool, can_pay: Bool) | no_way
 
 // **No peeking.** This has the best city that the chart allows, and not the real one.
 pub type Outlook {
@@ -65,15 +66,17 @@ pub fn Outlook.forecast(self, job: Job) -> Forecast? {
   if not @covers(job) { return none }
   if @load.jobs().find(job) is some(index) {
     way = @way_for(job) else return :no_way
+    arrival = @clock + way.minutes
     digging = schedule.per_item_lifted * @load.burying(index).size
-    return :at(@clock + way.minutes + digging, way.is_mapped)
+    return :at(arrival + digging, way.is_mapped, arrival < schedule.closing)
   }
 
   trip = @trip_for(job) else return :no_way
 
   // There's no knowing how the rider would pack it along with other cargo.
   is_sure = trip.there.is_mapped and trip.onward.is_mapped and @load.items.is_empty()
-  :at(@clock + trip.minutes(), is_sure)
+  arrival = @clock + trip.minutes()
+  :at(arrival, is_sure, @clock + trip.there.minutes <= job.due and arrival < schedule.closing)
 }
 
 // The way to a waiting job's door, and the way on from there with that cargo alone on top.
@@ -169,6 +172,11 @@ const longest_list = 1 << 48
 
 pub spec fn bike_in(today: Day) -> Pose { Pose { spot: today.spot, heading: today.heading } }
 
+// When the moves would end, in the real city.
+spec fn arrival_by(today: Day, moves: [Direction]) -> Int {
+  today.clock + riding_time(today.city, bike_in(today), moves)
+}
+
 spec fn has_no_road_on_edge(town: City) -> Bool {
   every spot: Spot {
     if town.at(spot).is_road() { 1 <= spot.x <= 23 and 1 <= spot.y <= 13 }
@@ -221,14 +229,12 @@ pub proof fn mapped_times_are_exact(today: Day, load: Pile, job: Job) {
 
   spec prospects = Outlook.new(today, load)
   claim if load.jobs().find(job) is some(index)
-      and prospects.forecast(job) is some(:at(minute, true)) {
+      and prospects.forecast(job) is some(:at(minute, true, can_pay)) {
     prospects.way_for(job) is some(way)
       and way.is_mapped
       and leads(today.city, load, bike_in(today), way.moves, job.to)
-      and minute
-        == today.clock
-          + riding_time(today.city, bike_in(today), way.moves)
-          + 10 * load.burying(index).size
+      and minute == arrival_by(today, way.moves) + 10 * load.burying(index).size
+      and can_pay == (arrival_by(today, way.moves) < 18 * 60)
   }
 
   mapped_ways_take_their_time(today, load, job)
@@ -247,11 +253,13 @@ pub proof fn sure_pickups_are_exact(today: Day, load: Pile, job: Job) {
   require today.city.at(job.from) is :avenue | :lane, today.city.at(job.to) is :avenue | :lane
 
   spec prospects = Outlook.new(today, load)
-  claim if not load.jobs().has(job) and prospects.forecast(job) is some(:at(minute, true)) {
+  claim if not load.jobs().has(job)
+      and prospects.forecast(job) is some(:at(minute, true, can_pay)) {
     load.items.is_empty()
       and prospects.way_for(job) is some(way)
       and way.is_mapped
       and leads(today.city, load, bike_in(today), way.moves, job.from)
+      and can_pay == (arrival_by(today, way.moves) <= job.due and minute < 18 * 60)
       and any onward: [Direction] {
         leads(
           today.city,
@@ -261,8 +269,7 @@ pub proof fn sure_pickups_are_exact(today: Day, load: Pile, job: Job) {
           job.to,
         )
           and minute
-            == today.clock
-              + riding_time(today.city, bike_in(today), way.moves)
+            == arrival_by(today, way.moves)
               + riding_time(today.city, at_door(job, bike_in(today), way.moves), onward)
       }
   }
@@ -278,7 +285,7 @@ pub proof fn sure_pickups_are_exact(today: Day, load: Pile, job: Job) {
 }
 
 // **True times.** If any moves really take the load to an address, its row has a time, and they
-// don't beat it.
+// don't beat it. **No false $0.** If they get there before closing, the row keeps its fare.
 pub proof fn deliveries_cant_be_beaten(today: Day, load: Pile, job: Job, moves: [Direction]) {
   require has_no_road_on_edge(today.city), has_straight_canal(today.city)
   require handling.fits(load, today.city.at(today.spot))
@@ -286,11 +293,9 @@ pub proof fn deliveries_cant_be_beaten(today: Day, load: Pile, job: Job, moves: 
 
   spec prospects = Outlook.new(today, load)
   claim if load.jobs().find(job) is some(index) and prospects.forecast(job) returns shown {
-    shown is some(:at(minute, _))
-      and minute
-        <= today.clock
-          + riding_time(today.city, bike_in(today), moves)
-          + 10 * load.burying(index).size
+    shown is some(:at(minute, _, can_pay))
+      and minute <= arrival_by(today, moves) + 10 * load.burying(index).size
+      and (can_pay or arrival_by(today, moves) >= 18 * 60)
   }
 
   hopes_for_the_best(today, load)
@@ -315,12 +320,11 @@ pub proof fn pickups_cant_be_beaten(
 
   spec prospects = Outlook.new(today, load)
   spec door = at_door(job, bike_in(today), there)
+  spec delivered = arrival_by(today, there) + riding_time(today.city, door, onward)
   claim if prospects.forecast(job) returns shown {
-    shown is some(:at(minute, _))
-      and minute
-        <= today.clock
-          + riding_time(today.city, bike_in(today), there)
-          + riding_time(today.city, door, onward)
+    shown is some(:at(minute, _, can_pay))
+      and minute <= delivered
+      and (can_pay or arrival_by(today, there) > job.due or delivered >= 18 * 60)
   }
 
   hopes_for_the_best(today, load)

@@ -16,7 +16,8 @@ const help_text = """
   Leaning   Past a lean of {max_steady_lean}, you can only turn tightly toward the heavy side.
             Past {max_lean}, any move tips the bike. You're always warned first.
   Bridges   Riding onto a bridge (##) takes {schedule.per_bridge} more minutes, whatever your load.
-  Fares     A late delivery pays half. A spill breaks anything fragile.
+  Fares     A late delivery pays half. A spill breaks anything fragile. A row
+            says $0 if you'd miss the pickup, or not be at the address by {schedule.time_text(schedule.last_minute)}.
   Times     When you'd deliver each job if you went now, in red if late. A ?
             means the way isn't all mapped, or it's a pickup and you have cargo.
   """
