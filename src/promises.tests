@@ -1,7 +1,7 @@
 // What the board promises, and whether the player then gets it.
 import extra/tui { Frame }
 import ./app { App }
-import ./following { clock, message, press, red_times, times }
+import ./following { clock, hung_on_the_left, marked_rows, message, press, red_times, times }
 
 // The fare and the time in a row of the board, where A's is 0.
 pub fn fare_and_time(screen: Frame, row: Int) -> (Text, Text) {
@@ -69,4 +69,31 @@ test "digging that runs past 18:00 doesn't make a row say $0" {
   var later = copy game
   expect press(edit game, "aa ").text().contains("The day's fares came to $5.")
   expect fare_and_time(press(edit later, "r "), 4) == ("$0", "18:20")
+}
+
+// Follows the granny, repacks so many times, and returns the screen after the last keys.
+fn granny_lapses(edit game: App, start: Str, repacks: Int, last_keys: Str) -> Frame {
+  expect marked_rows(press(edit game, "{start}\t\t{"r ".repeat(repacks)}")) == "B"
+  press(edit game, last_keys)
+}
+
+test "I'm told if the followed job is withdrawn while I lift cargo, until my next key" {
+  var game = App.new(7)
+  screen = granny_lapses(edit game, "aaaaaa  ", 15, "r")
+  expect clock(screen) == "10:52" and message(screen) == "Someone else has taken the granny."
+  expect message(press(edit game, "w")) == "Strap the sofa (A) back on."
+}
+
+test "so I am while I dig, along with the fare and the digging" {
+  var game = App.new(7)
+  screen = granny_lapses(edit game, three_high, 10, "aa ")
+  expect clock(screen) == "11:00"
+  expect message(screen) == "Delivered cake for $11, dug 20 min. Someone else has taken the granny."
+}
+
+test "and in a spill, along with what broke" {
+  var game = App.new(7)
+  screen = granny_lapses(edit game, hung_on_the_left, 12, "wy")
+  expect clock(screen) == "11:12"
+  expect message(screen) == "Crash! Broke mirror, eggs. Someone else has taken the granny."
 }
