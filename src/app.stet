@@ -106,6 +106,15 @@ spec fn is_free_in(game: App, phase: Phase) -> Bool {
   game.phase() == phase and not game.shows_help and game.question is none
 }
 
+spec fn is_open(today: Day, job: Job) -> Bool {
+  today.offers.has(job)
+    or today.ground.any(loose => loose.job == job)
+    or today.load.items.any(item => item.job == job)
+}
+
+// Whether the notice says that someone else has taken the job.
+spec fn tells_of(notice: Notice?, job: Job) -> Bool { notice == :withdrawn(job) }
+
 pub fn App.handle(edit self, command: Command) {
   // **No surprise spills.** The bike tips only at a yes to a warning, and a warning only lasts
   // until the next command.
@@ -205,6 +214,14 @@ pub fn App.handle(edit self, command: Command) {
     } else {
       identical(@day, old @day) and @followed == old @followed
     }
+  }
+
+  // **No silent withdrawals.** Whatever the command, a waiting job that's followed stays open or
+  // the rider is told, with no page or question in the way.
+  claim if old @followed is some(job)
+      and (old @day).offers.has(job)
+      and (old self).phase() is not :evening {
+    is_open(@day, job) or (tells_of(@notice, job) and @question is none and not @shows_help)
   }
 
   // Following a job takes no time.

@@ -359,3 +359,41 @@ test "what's under the fog changes no time, no drawn way and no ride" (
     expect rider.day.spot == twin_rider.day.spot and rider.day.clock == twin_rider.day.clock
   }
 }
+
+// The bike is at the address of all that it carries. It follows F, which is due in `minutes`, and E
+// keeps the day going.
+fn game_following(cargo: Cargo, minutes: Int, straps: [(Cargo, Side)]) -> App {
+  var game = game_with(["...."], [])
+  for index, (carried, side) in straps {
+    game.day.post(job_for(Tag.all[index], carried, to: 0))
+    game.day.pick_up()
+    game.day.strap(side) catch _ { game.day.leave_loose() }
+  }
+
+  followed = Job { ..job_for(:f, cargo, from: 3), due: schedule.opening + minutes }
+  for job in [job_for(:e, :hens, from: 2), followed] { game.day.post(job) }
+  game.followed = followed
+  game
+}
+
+type Straps = List<(Cargo, Side)> where it.size <= 4
+
+test "whatever takes the time, the screen names a followed job that's withdrawn" (
+  cargo: Cargo,
+  minutes: Few,
+  straps: Straps,
+  later: [Command; 6],
+) {
+  var game = game_following(cargo, minutes, straps)
+  first: List<Command> =
+    each([:act], [:lift], [:lift, :arrow(:south)], [:arrow(:east), :yes], [:go])
+  for command in first + later {
+    followed = game.followed else return
+    was_waiting = game.day.offers.has(followed)
+    game.handle(command)
+    is_withdrawn = was_waiting and not game.day.open_jobs().has(followed)
+    if game.phase() is :evening or not is_withdrawn { continue }
+    line = view.draw(game).text().lines()[22]
+    expect line.ends_with("Someone else has taken the {followed.cargo.title}.")
+  }
+}
