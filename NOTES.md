@@ -19,6 +19,7 @@ None.
 13. **No surprise queues.** The list of moves tells me a bridge's cost before I pay it.
 14. **True promises.** A waiting job's time with no `?` is exact. If I reach its door by the deadline and the day lasts, then g, strapping it on top, and g again deliver it at just that minute. With that cargo on top, I can't beat it.
 15. **No false $0.** A row says `$0` only if the trip that it times can't pay.
+16. **No silent withdrawals.** The job that I follow is never withdrawn without my being told, unless the day ends.
 
 ## Other rules
 - An item at a side hangs level with whatever sticks out furthest there, and rests on that alone. One on top is lowered over the middle of the bike, and rests on all that it touches.
@@ -56,6 +57,7 @@ None.
 - The followed job's way leads to its `+` while it waits, and then to its address. Its drawing hides no sign, bridge, door, `!!` or fog. A square that it crosses twice shows the earlier move.
 - g rides that way if it's wholly mapped, and doesn't pick up or deliver. It stops early only when that job is withdrawn or the day ends. If it can't ride, it says why. It does nothing while packing or at the results, and closes the help as other keys do.
 - After g, the screen names the last job that was withdrawn on the way. Of several that go on one move, it names the followed one.
+- When the followed job is withdrawn, the screen says so until the next key. That doesn't count a key that the game doesn't use, or g while packing. Other jobs that go during lifting, digging or a spill aren't named.
 - Looking and following take no time.
-- The board calls the gas bottle, the potted palm and the television "gas", "palm" and "telly". Messages and receipts give their full names.
+- The board calls the gas bottle, the potted palm and the television "gas", "palm" and "telly". Messages and receipts give their full names, except that a delivery or a spill uses the short ones when it shares its line with a withdrawal.
 - The game is paused while the window is smaller than 80 by 24.

@@ -16,11 +16,12 @@ pub type Command = arrow(Direction) | go | act | lift | skip | leave | yes | no 
 
 pub type Question = tip(Direction) | give_up | quit
 
-// What the last command did, where the rest of the screen doesn't make that plain.
+// What the last command did, where the rest of the screen doesn't make that plain. `missed` is the
+// followed job, if it was withdrawn in the meantime.
 pub type Notice =
   | blocked(Obstacle)
-  | delivered(Delivery, lifted: Size)
-  | spilled(broken: List<Job>)
+  | delivered(Delivery, lifted: Size, missed: Job?)
+  | spilled(broken: List<Job>, missed: Job?)
   | withdrawn(Job)
   | nothing_here
   | nothing_to_lift
@@ -113,7 +114,13 @@ spec fn is_open(today: Day, job: Job) -> Bool {
 }
 
 // Whether the notice says that someone else has taken the job.
-spec fn tells_of(notice: Notice?, job: Job) -> Bool { notice == :withdrawn(job) }
+spec fn tells_of(notice: Notice?, job: Job) -> Bool {
+  match notice {
+    some(:withdrawn(named)) => named == job
+    some(:delivered(_, _, missed)) | some(:spilled(_, missed)) => missed == job
+    else => false
+  }
+}
 
 pub fn App.handle(edit self, command: Command) {
   // **No surprise spills.** The bike tips only at a yes to a warning, and a warning only lasts
@@ -217,11 +224,12 @@ pub fn App.handle(edit self, command: Command) {
   }
 
   // **No silent withdrawals.** Whatever the command, a waiting job that's followed stays open or
-  // the rider is told, with no page or question in the way.
+  // the rider is told, and no page or question comes up to hide that.
   claim if old @followed is some(job)
       and (old @day).offers.has(job)
       and (old self).phase() is not :evening {
-    is_open(@day, job) or (tells_of(@notice, job) and @question is none and not @shows_help)
+    is_open(@day, job)
+      or (tells_of(@notice, job) and @question is none and (old @shows_help or not @shows_help))
   }
 
   // Following a job takes no time.
@@ -285,7 +293,11 @@ pub fn App.handle(edit self, command: Command) {
 
 fn App.agree_to(edit self, question: Question) {
   match question {
-    :tip(direction) => @notice = :spilled(@day.tip_over(direction))
+    :tip(direction) => {
+      waiting = @day.offers
+      broken = @day.tip_over(direction)
+      @notice = :spilled(broken, @missed_from(waiting))
+    }
     :give_up => @leave_loose()
     :quit => {
       @has_quit = true
@@ -334,15 +346,20 @@ fn App.handle_evening(edit self, command: Command) {
   }
 }
 
+// The followed job, if it was one of those that were `waiting`, and has been withdrawn since.
+fn App.missed_from(self, waiting: [Job]) -> Job? {
+  job = try @followed
+  if waiting.has(job) and not @day.offers.has(job) { job } else { none }
+}
+
 fn App.ride(edit self, direction: Direction) {
-  lost_before = @day.lost.size
+  waiting = @day.offers
   match @day.ride(direction) {
     :blocked(obstacle) => @notice = :blocked(obstacle)
     :tips => @question = :tip(direction)
     :clear => {
       // Of several offers that lapse at once, the followed one is the one to name.
-      lapsed = @day.lost[lost_before..]
-      named = lapsed.first_where(job => @followed == job) else lapsed.first()
+      named = @missed_from(waiting) else waiting.first_where(job => not @day.offers.has(job))
       if named is some(job) { @notice = :withdrawn(job) }
       @fill_board()
     }
@@ -383,12 +400,17 @@ spec fn only_rode(before: App, after: App) -> Bool {
 // **The same ride.** Each move is made just as an arrow makes it.
 fn App.ride_along(edit self, moves: [Direction]) {
   claim only_rode(old self, self)
+  claim if old @followed is some(job) and (old @day).offers.has(job) {
+    is_open(@day, job) or tells_of(@notice, job)
+  }
+
   claim if @followed is not none and @phase() is not :evening {
     @day.clock == old @day.clock + ways.riding_time(@day.city, bike_in(old @day), moves)
   }
 
   for done, move in moves {
-    invariant only_rode(old self, self)
+    invariant only_rode(old self, self) and @followed == old @followed
+    invariant if @followed is some(job) and (old @day).offers.has(job) { is_open(@day, job) }
     invariant @day.clock + ways.riding_time(@day.city, bike_in(@day), moves[done..])
       == old @day.clock + ways.riding_time(@day.city, bike_in(old @day), moves)
 
@@ -406,8 +428,9 @@ fn App.follow_next(edit self) {
 
 fn App.use_door(edit self) {
   if @day.wanted_here() is not none {
+    waiting = @day.offers
     delivery = @day.deliver()
-    @notice = :delivered(delivery, @day.ground.size)
+    @notice = :delivered(delivery, @day.ground.size, @missed_from(waiting))
     @fill_board()
   } else if @day.offer_here() is not none {
     @day.pick_up()
@@ -422,7 +445,9 @@ fn App.lift(edit self) {
     return
   }
 
+  waiting = @day.offers
   @day.lift_newest()
+  if @missed_from(waiting) is some(job) { @notice = :withdrawn(job) }
   @chosen_side = none
   @fill_board()
 }
@@ -449,6 +474,7 @@ fn App.fill_board(edit self) {
   claim @day.clock == old @day.clock and @day.lost == old @day.lost
   claim @day.load == old @day.load and @day.ground == old @day.ground
   claim @followed is none or @followed == old @followed
+  claim if @followed is some(job) { is_open(@day, job) }
 
   // **Fair work.** A new job is judged from where the rider really is, and when.
   claim every offer in @day.offers {

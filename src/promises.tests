@@ -81,7 +81,7 @@ test "I'm told if the followed job is withdrawn while I lift cargo, until my nex
   var game = App.new(7)
   screen = granny_lapses(edit game, "aaaaaa  ", 15, "r")
   expect clock(screen) == "10:52" and message(screen) == "Someone else has taken the granny."
-  expect message(press(edit game, "w")) == "Strap the sofa (A) back on."
+  expect message(press(edit game, "w")).starts_with("A, sofa: ")
 }
 
 test "so I am while I dig, along with the fare and the digging" {

@@ -67,7 +67,7 @@ fn question_text(question: Question, today: Day) -> Text {
 fn notice_text(notice: Notice, load: Pile) -> (Text, Style) {
   match notice {
     :blocked(obstacle) => (obstacle_text(obstacle, load), palette.caution)
-    :delivered(delivery, lifted) => {
+    :delivered(delivery, lifted, none) => {
       late = if delivery.time > delivery.job.due { " late" } else { "" }
       digging = if lifted == 0 {
         ""
@@ -80,7 +80,7 @@ fn notice_text(notice: Notice, load: Pile) -> (Text, Style) {
         palette.good,
       )
     }
-    :spilled(broken) => {
+    :spilled(broken, none) => {
       damage = if broken.is_empty() {
         "Nothing broke"
       } else {
@@ -89,7 +89,19 @@ fn notice_text(notice: Notice, load: Pile) -> (Text, Style) {
 
       ("Crash! {damage}.", palette.bad)
     }
-    :withdrawn(job) => ("Someone else has taken the {job.cargo.title}.", palette.caution)
+    // These two share the line with a withdrawal, so they're terse and use the board's short names.
+    :delivered(delivery, lifted, some(missed)) => {
+      terms = if delivery.time > delivery.job.due { "late," } else { "for" }
+      minutes = lifted * schedule.per_item_lifted
+      done = "Delivered {delivery.job.cargo.name} {terms} ${delivery.paid}, dug {minutes} min."
+      ("{done} {withdrawal_text(missed)}", palette.caution)
+    }
+    :spilled(broken, some(missed)) => {
+      names = broken.map(each => each.cargo.name).join(", ")
+      damage = if broken.is_empty() { "Nothing broke" } else { "Broke {names}" }
+      ("Crash! {damage}. {withdrawal_text(missed)}", palette.bad)
+    }
+    :withdrawn(job) => (withdrawal_text(job), palette.caution)
     :nothing_here => ("Nobody here needs you. Pick up at a +, and deliver at a ⌂.", palette.plain)
     :nothing_to_lift => ("There's nothing on the bike.", palette.plain)
     :following_nothing => ("You're following nothing. Tab follows a job.", palette.plain)
@@ -99,6 +111,8 @@ fn notice_text(notice: Notice, load: Pile) -> (Text, Style) {
     :already_there(job) => ("You're already there, at the door for {name(job)}.", palette.plain)
   }
 }
+
+fn withdrawal_text(job: Job) -> Text { "Someone else has taken the {job.cargo.title}." }
 
 fn obstacle_text(obstacle: Obstacle, load: Pile) -> Text {
   match obstacle {

@@ -1,3 +1,4 @@
+import ./day { Delivery }
 import ./sketch { day_with, job_for }
 
 test "the warning says what a spill would cost" {
@@ -25,4 +26,23 @@ test "a customer says whether the cargo is fragile" {
   today.post(job_for(:a, cargo))
   today.pick_up()
   expect packing_text(today).contains(", fragile:") == cargo.is_fragile
+}
+
+test "a withdrawal fits on the line with the longest delivery, and with the worst spill" {
+  missed = job_for(:f, each(Cargo.all))
+  job = job_for(:a, each(Cargo.all))
+  delivery = Delivery { job, time: job.due + each(0, 1), paid: 40 }
+  fragile = Cargo.all.filter(cargo => cargo.is_fragile).map(cargo => job_for(:a, cargo))
+  for notice in [Notice.delivered(delivery, 5, missed), :spilled(fragile, missed)] {
+    expect tui.display_width(notice_text(notice, Pile.new()).0) <= 80
+  }
+}
+
+test "the shorter words still say that a delivery was late, or that nothing broke" {
+  (job, missed) = (job_for(:a, :telly), job_for(:b, :palm))
+  late = Delivery { job, time: job.due + 1, paid: 5 }
+  expect notice_text(:delivered(late, 1, missed), Pile.new()).0
+    == "Delivered telly late, $5, dug 10 min. Someone else has taken the potted palm."
+  expect notice_text(:spilled([], missed), Pile.new()).0
+    == "Crash! Nothing broke. Someone else has taken the potted palm."
 }
