@@ -2,6 +2,7 @@
 import sockets { FakeSignals }
 import system { FakeEnv, FakeLog, FakeStdin, FakeStdout }
 import unix { FakeTerminal }
+import extra/tui
 
 with Env = FakeEnv.new(),
   Log = FakeLog.new(),
@@ -128,4 +129,21 @@ test "Ctrl-C at the results quits at once, with or without the question up" {
   Env.arguments = ["--city", "7"]
   Stdin.after(1s, "{idle_day}{each("", "q")}\x03")
   expect main() == 130 and printed_fares() == "City 7, day 1: $0\n"
+}
+
+test "with NO_COLOR, a late time is in reverse video, and one that's on time isn't" {
+  run_as_written()
+  Env.arguments = ["--city", "7"]
+  Env.vars["NO_COLOR"] = "1"
+  Stdin.after(1s, " {"ad".repeat(19)}")
+  Stdin.after(2s, "\x03")
+  _ = main()
+
+  // The game's last screen is what's drawn before it leaves the alternate one.
+  var terminal = tui.Pane.new(80, 24, 0)
+  _ = terminal.push(Stdout.out.cut_bytes("\x1b[?1049l").0)
+  rows = terminal.frame(0).runs()
+  expect rows[16].first_where(run => run.text.contains("12:32?"))?.style
+    == tui.Style { bold: true, reverse: true }
+  expect rows[17].first_where(run => run.text.contains("12:48?"))?.style == tui.Style { bold: true }
 }
