@@ -1,4 +1,5 @@
 // Compares the times and ways on the screen with a slow model, and with what then happens.
+import extra/tui { Style }
 import ./app { App, Command }
 import ./city { Terrain }
 import ./grid { Direction, Spot }
@@ -116,8 +117,13 @@ fn model_misses(game: App, job: Job) -> Bool {
 // The fare and the time in the job's row.
 fn shown_for(game: App, job: Job) -> (Text, Text) { fare_and_time(view.draw(game), Int(job.tag)) }
 
+fn style_of(game: App, job: Job, time: Str) -> Style {
+  row = view.draw(game).runs()[16 + Int(job.tag)]
+  (row.first_where(run => run.text == time) else panic("the time has a style of its own")).style
+}
+
 // Each time and fare has to be the model's, and the time no later than the best that the real city
-// allows.
+// allows. A late one has to stand out both with color and without.
 pub fn check_times(game: App) {
   load = game.shown_load()
   is_refused = handling.obstacle(load, game.day.city.at(game.day.spot)) is not none
@@ -128,6 +134,8 @@ pub fn check_times(game: App) {
       expect shown == "" and fare == usual_fare
     } else if model_time(game, :charted, job) is some((minute, is_sure)) {
       expect shown == "{schedule.time_text(minute)}{if is_sure { "" } else { "?" }}"
+      style = style_of(game, job, shown)
+      expect style.reverse == (minute > job.due) and (style.color is :red) == (minute > job.due)
       expect fare == if model_misses(game, job) { "$0" } else { usual_fare }
       expect model_time(game, :real, job) is not some((best, _)) or minute <= best
     } else {
