@@ -22,7 +22,7 @@ It needs a UTF-8 terminal of at least 80 by 24, and opens on a page that explain
 - Riding onto a bridge `##` takes 8 more minutes whatever your load, so gather jobs before you cross the canal. It adds nothing to a fare.
 - With a lean over 6, you can turn tightly only toward the heavy side. Over 24, any move tips the bike. Such moves are marked `!!`, and are made only if you then press y.
 - Jobs often run the same way, and you can carry several at once.
-- Each job's row says when you'd deliver it if you went for it now. `09:20?` means that the way isn't all mapped, so it may take longer. A waiting job also has a `?` while you have cargo aboard or are choosing a side, since the game can't know how you'll pack. Times count turning back at the pickup. They count the bridges, and expect one in the canal's column once you've seen its water. `no way`, and a time after the deadline, are red. While you're strapping an item on, the times are for the side that you've chosen.
+- Each job's row says when you'd deliver it if you went for it now. `09:20?` means that the way isn't all mapped, so it may take longer. A waiting job also has a `?` while you have cargo aboard or are choosing a side, since the game can't know how you'll pack. Times count turning back at the pickup. They count the bridges, and expect one in the canal's column once you've seen its water. `no way` is red, and a time after the deadline is red and in reverse video. While you're strapping an item on, the times are for the side that you've chosen.
 - A row's fare is `$0` if, by the way that gives its time, you'd reach a waiting job's door after its deadline, or any job's address at 18:00 or later. Digging that runs past 18:00 doesn't count.
 - The way for the job that you follow is drawn with arrows, and underlined where it crosses a sign, a bridge, a door or fog.
 - At the day's results, y starts the next day. Nothing is saved, so q always asks before it quits.

@@ -72,7 +72,7 @@ fn time_for(job: Job, forecast: Forecast) -> (Text, Style) {
   :at(minute, is_sure, _) = forecast else return ("no way", palette.bad)
   (
     "{schedule.time_text(minute)}{if is_sure { "" } else { "?" }}",
-    if minute > job.due { palette.bad } else { palette.strong },
+    if minute > job.due { palette.alarm } else { palette.strong },
   )
 }
 

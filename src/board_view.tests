@@ -21,10 +21,10 @@ test "a job isn't shown as late on the minute that it's due" {
   expect deadline_for(job, job.due).0 == "by 12:00" and deadline_for(job, job.due + 1).0 == "late!"
 }
 
-test "a time is red only once it's after the deadline" {
+test "a time is red and reversed only once it's after the deadline" {
   job = job_for(:a, :eggs)
   expect time_for(job, :at(job.due, true, true)) == ("12:00", palette.strong)
-  expect time_for(job, :at(job.due + 1, false, true)) == ("12:01?", palette.bad)
+  expect time_for(job, :at(job.due + 1, false, true)) == ("12:01?", palette.alarm)
 }
 
 test "every cargo's name fits its column" {

@@ -235,7 +235,7 @@ test "the line of keys and the help explain times, $0, Tab and g, with nothing c
   expect press(edit game, "").text().lines()[23]
     == "arrows ride  Space pick up/deliver  Tab follow  g go  r repack  ? help  q quit"
   help = press(edit game, "?").text()
-  expect help.contains("if you went now, in red if late. A ?\n")
+  expect help.contains("if you went now, highlighted if late. A ?\n")
   expect help.contains("means the way isn't all mapped, or it's a pickup and you have cargo.\n")
   expect help.contains("fragile. A row\n")
     and help.contains("says $0 if you'd miss the pickup, or not be at the address by 17:59.\n")

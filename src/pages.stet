@@ -18,7 +18,7 @@ const help_text = """
   Bridges   Riding onto a bridge (##) takes {schedule.per_bridge} more minutes, whatever your load.
   Fares     A late delivery pays half. A spill breaks anything fragile. A row
             says $0 if you'd miss the pickup, or not be at the address by {schedule.time_text(schedule.last_minute)}.
-  Times     When you'd deliver each job if you went now, in red if late. A ?
+  Times     When you'd deliver each job if you went now, highlighted if late. A ?
             means the way isn't all mapped, or it's a pickup and you have cargo.
   """
 

@@ -1,5 +1,5 @@
 // The styles that the parts of the screen share. Whatever a color says is also said by a word or by
-// reverse video, for terminals without color.
+// reverse video, for terminals without color. The one exception is that a deadline is near.
 import extra/tui { Style }
 import ./job { Tag }
 
