@@ -283,7 +283,6 @@ fn Arrivals.way_to(self, end: Pose, town: City, chart: Chart, load: Pile, from: 
     invariant heading_after(way.start, way.moves) == end.heading
     invariant is_reached_by(self, way.start, least - way.minutes)
 
-    prove is_founded(self, town, load, from, way.start)
     Pose { spot, heading: move } = way.start
     way.is_mapped = way.is_mapped and (way.moves.is_empty() or chart.has(spot))
     way.start = Pose { spot: spot.previous(move), heading }
@@ -304,14 +303,14 @@ fn explore(town: City, chart: Chart, load: Pile, from: Pose) -> Arrivals {
   arrivals.set(from, Arrival { minutes: 0, unmapped: 0, before: none })
   pending.push_back(from)
   while pending.pop_front() is some(pose) {
-    invariant is_reached_by(arrivals, from, 0)
     invariant every each: Pose { is_settled(arrivals, town, load, each) or pending.has(each) }
+
+    // This is what lets a way be traced back to the start.
     invariant every each: Pose { is_founded(arrivals, town, load, from, each) }
 
     here = arrivals.at(pose) else panic("a pending pose has been reached")
     unmapped = here.unmapped + Int(not chart.has(pose.spot))
     for done, move in Direction.all {
-      invariant is_reached_by(arrivals, from, 0)
       invariant every each: Pose {
         each == pose or is_settled(arrivals, town, load, each) or pending.has(each)
       }
@@ -328,15 +327,8 @@ fn explore(town: City, chart: Chart, load: Pile, from: Pose) -> Arrivals {
       minutes = here.minutes + minutes_for(town, pose, move)
       arrival = Arrival { minutes, unmapped, before: pose.heading }
       if arrival.beats(arrivals.at(next)) and is_clear(town, load, pose, move) {
-        spec before = arrivals
         arrivals.set(next, arrival)
         prove is_founded(arrivals, town, load, from, next)
-        prove every each: Pose {
-          if each != next { is_founded(arrivals, town, load, from, each) }
-        } by {
-          prove is_founded(before, town, load, from, each)
-        }
-
         pending.push_back(next)
       }
     }
@@ -371,6 +363,7 @@ pub proof fn detours_never_pay(
         <= riding_time(town, from, slow) + riding_time(town, after_slow, onward)
   }
 
+  // Both ways have the same ends, so their times differ by a multiple of 4.
   times_go_in_fours(town, load, from, quick, door)
   times_go_in_fours(town, load, from, slow, door)
 }
