@@ -365,6 +365,8 @@ test "what's under the fog changes no time, no drawn way and no ride" (
 fn game_following(cargo: Cargo, minutes: Int, straps: [(Cargo, Side)]) -> App {
   var game = game_with(["...."], [])
   for index, (carried, side) in straps {
+    // No two open jobs have the same cargo.
+    if game.day.open_jobs().any(job => job.cargo == carried) { continue }
     game.day.post(job_for(Tag.all[index], carried, to: 0))
     game.day.pick_up()
     game.day.strap(side) catch _ { game.day.leave_loose() }
