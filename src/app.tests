@@ -1,9 +1,9 @@
 import ./city { City, Terrain }
-import ./courier
 import ./grid { Spot }
+import ./helpers/cargo_checks
+import ./helpers/courier
+import ./helpers/sketch { day_with, job_for }
 import ./job { Cargo, Tag }
-import ./sketch { day_with, job_for }
-import ./truth
 import ./view
 
 fn game_with(lines: [Str], straps: [(Cargo, Side)]) -> App {
@@ -193,7 +193,7 @@ test "the warning and the crash name all that breaks, for every mix of fragile c
 
   // The hens make any of those lopsided, and shift the others' letters.
   straps.insert(each(0..=straps.size), (:hens, :left))
-  truth.check_spill(game_with([".."], straps), :east)
+  cargo_checks.check_spill(game_with([".."], straps), :east)
 }
 
 // Picks each of these up in turn, and checks the screen before it's strapped on. One that doesn't
@@ -203,8 +203,8 @@ fn check_packing(straps: [(Cargo, Side)]) -> App {
   for index, (cargo, side) in straps {
     game.day.post(job_for(Tag.all[index], cargo))
     game.day.pick_up()
-    truth.check_sides(game)
-    truth.check_board(game)
+    cargo_checks.check_sides(game)
+    cargo_checks.check_board(game)
     courier.strap(edit game, side)
     if game.phase() is :packing { game.handle(:leave) }
   }

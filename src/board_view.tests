@@ -1,5 +1,5 @@
+import ./helpers/sketch { day_with, job_for }
 import ./job { Cargo }
-import ./sketch { day_with, job_for }
 
 test "the board says what each job pays, when it's due, when it'd arrive and what buries it" {
   var today = day_with([".."], [(:rice, :top), (:palm, :top), (:eggs, :top)])

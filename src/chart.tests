@@ -1,4 +1,4 @@
-import ./sketch { city_from }
+import ./helpers/sketch { city_from }
 
 fn seen_from_corner(town: City) -> Chart {
   var chart = Chart.new()

@@ -1,4 +1,4 @@
-import ./sketch { day_with, job_for }
+import ./helpers/sketch { day_with, job_for }
 
 fn rows_of(frame: Frame) -> List<Text> { frame.text().lines()[1..].map(line => copy line.trim()) }
 

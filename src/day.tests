@@ -1,5 +1,5 @@
+import ./helpers/sketch { day_with, job_for }
 import ./job { Cargo, Tag }
-import ./sketch { day_with, job_for }
 
 test "a move takes two minutes, and turning back takes six" {
   var today = day_with(["..."], [])

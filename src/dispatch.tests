@@ -1,4 +1,4 @@
-import ./sketch { city_from, pile_of }
+import ./helpers/sketch { city_from, pile_of }
 import ./streets
 
 fn board(seed: u32, now: Int) -> List<Job> {

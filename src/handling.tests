@@ -1,6 +1,6 @@
+import ./helpers/sketch { pile_of }
 import ./job { Cargo }
 import ./pile { Side }
-import ./sketch { pile_of }
 
 fn entering(straps: [(Cargo, Side)], ahead: Terrain) -> Verdict {
   judge(pile_of(straps), :lane, :straight, ahead)

@@ -1,5 +1,5 @@
+import ./helpers/sketch { pile_of }
 import ./pile { Side }
-import ./sketch { pile_of }
 
 test "each picture is exactly the size of its cargo" {
   cargo = each(Cargo.all)

@@ -1,5 +1,5 @@
+import ./helpers/sketch { day_with, job_for }
 import ./outlook { Outlook }
-import ./sketch { day_with, job_for }
 
 fn top_row(today: Day) -> Text { copy draw(today, today.load).text().lines()[0] }
 

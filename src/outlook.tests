@@ -1,4 +1,4 @@
-import ./sketch { day_with, job_for }
+import ./helpers/sketch { day_with, job_for }
 
 test "a waiting job's time is for my load to its door, and then for its cargo alone" {
   // The hens can't turn right at the start, and the carpet has to turn back to avoid the alley.

@@ -1,4 +1,4 @@
-import ./sketch { pile_of }
+import ./helpers/sketch { pile_of }
 
 // Returns the width, the height and the lean.
 fn measures(straps: [(Cargo, Side)]) -> (Int, Int, Int) {

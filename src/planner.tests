@@ -1,10 +1,10 @@
 // A robot that weighs fares against time. It knows the whole map, but not the jobs to come.
 import ./app { App }
 import ./city { City }
-import ./courier
 import ./day { Day }
 import ./grid { Direction, Spot }
 import ./handling
+import ./helpers/courier
 import ./pile { Side }
 import ./schedule
 

@@ -2,16 +2,16 @@
 import extra/tui
 import ./app { App, Command }
 import ./city
-import ./courier
-import ./foresight
 import ./grid { Direction, Spot }
+import ./helpers/cargo_checks
+import ./helpers/courier
+import ./helpers/time_checks
 import ./job { Job }
 import ./pile { Side }
 import ./schedule
 import ./streets
-import ./truth
-import ./wording
 import ./view
+import ./wording
 
 fn earnings_in_eight_cities(capacity: Int) -> Int {
   var total = 0
@@ -183,7 +183,7 @@ fn check_moves(game: App) {
 
     if has_tipped {
       expect warning.contains("costs {tried.day.clock - game.day.clock} min")
-      truth.check_spill(game, direction)
+      cargo_checks.check_spill(game, direction)
     }
   }
 }
@@ -203,7 +203,7 @@ fn check_digging(game: App) {
   quote = if minutes == 0 { "Space delivers" } else { "to lift, {minutes} min." }
   expect view.draw(game).text().contains(quote)
   expect wording.message(tried).0.contains("Digging took {minutes} min.") == (minutes > 0)
-  if tried.phase() is :packing { truth.check_sides(tried) }
+  if tried.phase() is :packing { cargo_checks.check_sides(tried) }
 }
 
 // Whatever the rider presses first, if Space would then deliver, the screen has to quote for it.
@@ -344,11 +344,11 @@ test "each time is the model's and can't be beaten, and g rides just as the arro
   var game = if is_second_day { second_morning(seed) } else { App.new(seed) }
   for (door, chosen) in visits {
     take_step(edit game, :visit(door, chosen))
-    if game.phase() is :riding { foresight.check_rides(game) }
+    if game.phase() is :riding { time_checks.check_rides(game) }
   }
 
   for command in [Command.lift, :lift, :arrow(courier.arrow_for(side)), :act] {
-    if game.phase() is not :evening { foresight.check_times(game) }
+    if game.phase() is not :evening { time_checks.check_times(game) }
     game.handle(command)
   }
 }
@@ -363,8 +363,8 @@ test "from anywhere, an empty bike delivers each waiting job at just the time th
   junctions = city.junctions()
   for stop in stops {
     courier.ride_to(edit game, junctions[stop % junctions.size])
-    foresight.check_times(game)
-    foresight.check_rides(game)
+    time_checks.check_times(game)
+    time_checks.check_rides(game)
   }
 }
 
@@ -391,6 +391,6 @@ test "at any time of day, a row says $0 just when its trip goes unpaid" (
     }
   }
 
-  foresight.check_times(game)
-  foresight.check_rides(game)
+  time_checks.check_times(game)
+  time_checks.check_rides(game)
 }

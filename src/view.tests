@@ -1,7 +1,7 @@
 // A Session runs the view with no terminal.
 import extra/tui
-import ./courier
 import ./grid { Spot }
+import ./helpers/courier
 
 // Types the keys, and returns the text on the screen.
 fn screen_after(edit game: App, keys: Str, size: (Int, Int) = (80, 24)) -> Text {

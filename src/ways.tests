@@ -1,6 +1,6 @@
+import ./helpers/sketch { city_from, pile_of }
 import ./job { Cargo }
 import ./pile { Side }
-import ./sketch { city_from, pile_of }
 
 const corner = Spot { x: 0, y: 0 }
 

@@ -1,5 +1,5 @@
 import ./day { Delivery }
-import ./sketch { day_with, job_for }
+import ./helpers/sketch { day_with, job_for }
 
 test "the warning says what a spill would cost" {
   today = day_with([".."], [(:hens, :left), (:eggs, :top)])

@@ -1,10 +1,10 @@
 // Compares the jobs that the screen names with what then happens, on a copy of the game.
-import ./app { App }
+import ../app { App }
+import ../grid { Direction }
+import ../job { Job, Tag }
+import ../pile { Pile, Side }
+import ../view
 import ./courier
-import ./grid { Direction }
-import ./job { Job, Tag }
-import ./pile { Pile, Side }
-import ./view
 
 fn screen_line(game: App, row: Int) -> Text { view.draw(game).text().lines()[row] }
 

@@ -1,10 +1,10 @@
 // A robot that plays whole days by the player's own commands. It knows the whole map.
-import ./app { App }
-import ./city { City }
-import ./grid { Direction, Spot }
-import ./handling
-import ./job { Job }
-import ./pile { Pile, Side }
+import ../app { App }
+import ../city { City }
+import ../grid { Direction, Spot }
+import ../handling
+import ../job { Job }
+import ../pile { Pile, Side }
 
 // The queue at a bridge takes as long as riding this many squares.
 const squares_per_queue = 4

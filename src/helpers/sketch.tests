@@ -1,10 +1,10 @@
 // Small cities, jobs, piles and days for tests.
-import ./chart { Chart }
-import ./city { City, Terrain }
-import ./day { Day }
-import ./grid { Spot }
-import ./job { Cargo, Job, Tag }
-import ./pile { Pile, Side }
+import ../chart { Chart }
+import ../city { City, Terrain }
+import ../day { Day }
+import ../grid { Spot }
+import ../job { Cargo, Job, Tag }
+import ../pile { Pile, Side }
 
 // `.` is a lane, `:` an avenue, a digit an alley of that width, and a letter an arch, with `a` for
 // a height of 1. `~` is the canal, `=` a lane's bridge and `%` an avenue's. The first character is
