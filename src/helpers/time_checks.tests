@@ -1,34 +1,25 @@
 // Compares the times, fares and ways on the screen with the slow model, and with what then happens.
-import extra/tui { Style }
 import ../app { App, Command }
 import ../handling
 import ../job { Job }
-import ../promises { fare_and_time }
 import ../schedule
-import ../view
+import ./screen { screen_of }
 import ./slow_model { model_misses, model_time, model_trip }
-
-// The fare and the time in the job's row.
-fn shown_for(game: App, job: Job) -> (Text, Text) { fare_and_time(view.draw(game), Int(job.tag)) }
-
-fn style_of(game: App, job: Job, time: Str) -> Style {
-  row = view.draw(game).runs()[16 + Int(job.tag)]
-  (row.first_where(run => run.text == time) else panic("the time has a style of its own")).style
-}
 
 // Each time and fare has to be the model's, and the time no later than the best that the real city
 // allows. A late one has to stand out both with color and without.
 pub fn check_times(game: App) {
+  screen = screen_of(game)
   load = game.shown_load()
   is_refused = handling.obstacle(load, game.day.city.at(game.day.spot)) is not none
   for job in game.day.open_jobs() {
-    (fare, shown) = shown_for(game, job)
+    (fare, shown) = screen.fare_and_time(job.tag)
     usual_fare = "${if game.day.clock > job.due { job.fare / 2 } else { job.fare }}"
     if is_refused or not (game.day.offers.has(job) or load.jobs().has(job)) {
       expect shown == "" and fare == usual_fare
     } else if model_time(game, :charted, job) is some((minute, is_sure)) {
       expect shown == "{schedule.time_text(minute)}{if is_sure { "" } else { "?" }}"
-      style = style_of(game, job, shown)
+      style = screen.time_style(job.tag)
       expect style.reverse == (minute > job.due) and (style.color is :red) == (minute > job.due)
       expect fare == if model_misses(game, job) { "$0" } else { usual_fare }
       expect model_time(game, :real, job) is not some((best, _)) or minute <= best
@@ -67,7 +58,7 @@ fn check_ride(game: App, job: Job) {
 
   expect by_g.day == by_arrows.day and by_g.question is none
   if is_still_on(by_g, job) { expect by_g.day.spot == door }
-  (fare, time) = shown_for(game, job)
+  (fare, time) = screen_of(game).fare_and_time(job.tag)
   if time.ends_with("?") or time == "no way" { return }
 
   // A sure time is met, and the trip goes unpaid just when the row said so.
