@@ -2,9 +2,9 @@ import ./city { City, Terrain }
 import ./grid { Spot }
 import ./helpers/cargo_checks
 import ./helpers/courier
+import ./helpers/screen { Screen, screen_of }
 import ./helpers/sketch { day_with, job_for }
 import ./job { Cargo, Tag }
-import ./view
 
 fn game_with(lines: [Str], straps: [(Cargo, Side)]) -> App {
   App { seed: 1, day: day_with(lines, straps), rng: random.new(1) }
@@ -150,14 +150,14 @@ test "overdue cargo can't be handed back at its door, so leaving it there takes 
 }
 
 // The results page after a delivery of each cargo, late or on time. None of them takes any riding.
-fn results_after(deliveries: [(Cargo, Bool)]) -> Text {
+fn results_after(deliveries: [(Cargo, Bool)]) -> Screen {
   var game = game_with([".."], [])
   for (cargo, is_late) in deliveries {
     game.day.post(Job { ..job_for(:a, cargo, to: 0), due: schedule.opening - Int(is_late) })
     game.play([:act, :act, :act])
   }
 
-  view.draw(game).text()
+  screen_of(game)
 }
 
 test "a late receipt doesn't run into the one in the next column" {
@@ -169,7 +169,7 @@ type Receipts = List<(Cargo, Bool)> where 1 <= it.size <= 36
 
 test "the results have a receipt for each delivery, with every word whole" (deliveries: Receipts) {
   page = results_after(deliveries)
-  shown = page.lines()[5..17].flat_map(line => line.words().list())
+  shown = page.receipts().flat_map(line => line.words().list())
   receipts = deliveries
     .map(((cargo, is_late)) => "08:00 {cargo.title} {if is_late { "$5 late" } else { "$10" }}")
     .join(" ")
@@ -227,7 +227,7 @@ test "so they do when one item buries all five others" {
     (:palm, :left),
     (:ladder, :left),
   ])
-  expect view.draw(game).text().contains("under BCDEF")
+  expect screen_of(game).contains("under BCDEF")
 }
 
 fn pick_up(edit today: Day, cargo: Cargo, is_late: Bool = true) {
@@ -283,7 +283,7 @@ test "the results count every job, and cargo that's on the ground as well as on 
   // An offer that's still waiting isn't with the rider.
   today.post(job_for(:b, :hens))
   game = App { seed: 1, day: today, rng: random.new(1) }
-  expect view.draw(game).text().lines()[18]
+  expect screen_of(game).counts()
     == "Delivered {delivered}   Still with you {aboard + on_ground}   Missed or lost {missed + 2 * spills}   Spills {spills}"
 }
 
@@ -352,7 +352,7 @@ test "what's under the fog changes no time, no drawn way and no ride" (
     twin.handle(:skip)
 
     // The heading is left out, for its share of the roads that are mapped.
-    expect view.draw(real).runs()[1..] == view.draw(twin).runs()[1..]
+    expect screen_of(real).below_heading() == screen_of(twin).below_heading()
     var rider = copy real, twin_rider = copy twin
     rider.handle(:go)
     twin_rider.handle(:go)
@@ -395,7 +395,7 @@ test "whatever takes the time, the screen names a followed job that's withdrawn"
     game.handle(command)
     is_withdrawn = was_waiting and not game.day.open_jobs().has(followed)
     if game.phase() is :evening or not is_withdrawn { continue }
-    line = view.draw(game).text().lines()[22]
+    line = screen_of(game).message()
     expect line.ends_with("Someone else has taken the {followed.cargo.title}.")
   }
 }

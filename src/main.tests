@@ -3,6 +3,7 @@ import sockets { FakeSignals }
 import system { FakeEnv, FakeLog, FakeStdin, FakeStdout }
 import unix { FakeTerminal }
 import extra/tui
+import ./helpers/screen { Screen }
 
 with Env = FakeEnv.new(),
   Log = FakeLog.new(),
@@ -142,8 +143,8 @@ test "with NO_COLOR, a late time is in reverse video, and one that's on time isn
   // The game's last screen is what's drawn before it leaves the alternate one.
   var terminal = tui.Pane.new(80, 24, 0)
   _ = terminal.push(Stdout.out.cut_bytes("\x1b[?1049l").0)
-  rows = terminal.frame(0).runs()
-  expect rows[16].first_where(run => run.text.contains("12:32?"))?.style
-    == tui.Style { bold: true, reverse: true }
-  expect rows[17].first_where(run => run.text.contains("12:48?"))?.style == tui.Style { bold: true }
+  last = Screen.new(terminal.frame(0))
+  expect last.time(:a) == "12:32?"
+    and last.time_style(:a) == tui.Style { bold: true, reverse: true }
+  expect last.time(:b) == "12:48?" and last.time_style(:b) == tui.Style { bold: true }
 }

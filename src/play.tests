@@ -5,12 +5,12 @@ import ./city
 import ./grid { Direction, Spot }
 import ./helpers/cargo_checks
 import ./helpers/courier
+import ./helpers/screen { screen_of }
 import ./helpers/time_checks
 import ./job { Job }
 import ./pile { Side }
 import ./schedule
 import ./streets
-import ./view
 import ./wording
 
 fn earnings_in_eight_cities(capacity: Int) -> Int {
@@ -110,7 +110,7 @@ test "whatever a rider does, the screen makes sense and there's a way home" (
       [each.from, each.to].all(door => game.day.city.at(Spot { x: door.x, y: 0 }) is not :canal)
     })
 
-    expect view.draw(game).text().contains("Fares ${game.day.earnings()}")
+    expect screen_of(game).contains("Fares ${game.day.earnings()}")
     expect tui.display_width(wording.message(game).0) <= 80
   }
 
@@ -155,9 +155,9 @@ test "whatever a rider has done, the keys can empty the bike and ride it home" (
 
 // Tries each move on a copy, and compares what happens with what the screen said of it.
 fn check_moves(game: App) {
-  lines = view.draw(game).text().lines().map(line => line.char_list())
+  screen = screen_of(game)
   came_from = game.day.spot.previous(game.day.heading)
-  for row, direction in Direction.all {
+  for direction in Direction.all {
     var tried = copy game
     tried.handle(:arrow(direction))
     warning = wording.message(tried).0
@@ -167,8 +167,8 @@ fn check_moves(game: App) {
     has_moved = tried.day.spot != game.day.spot
 
     ahead = game.day.spot.next(direction)
-    advice = text_at(lines, 52, 16 + row, 28)
-    expect (text_at(lines, 2 * ahead.x, 1 + ahead.y, 2) == "!!") == has_tipped
+    advice = screen.move(direction)
+    expect (screen.square(ahead) == "!!") == has_tipped
     expect advice.contains("WILL TIP THE BIKE") == has_tipped and is_warned == has_tipped
     expect ["straight on", "turn", "bridge"].any(word => advice.contains(word)) == has_moved
     if has_moved {
@@ -188,12 +188,6 @@ fn check_moves(game: App) {
   }
 }
 
-fn text_at(lines: [List<Char>], column: Int, row: Int, width: Int) -> Text {
-  var text = ""
-  for at in column..column + width { text.push_char(lines[row].get(at) else ' ') }
-  text
-}
-
 // Compares the digging that the screen quotes with what a delivery then costs, and what it says of
 // each side for the reload.
 fn check_digging(game: App) {
@@ -201,7 +195,7 @@ fn check_digging(game: App) {
   tried.handle(:act)
   minutes = tried.day.clock - game.day.clock
   quote = if minutes == 0 { "Space delivers" } else { "to lift, {minutes} min." }
-  expect view.draw(game).text().contains(quote)
+  expect screen_of(game).contains(quote)
   expect wording.message(tried).0.contains("Digging took {minutes} min.") == (minutes > 0)
   if tried.phase() is :packing { cargo_checks.check_sides(tried) }
 }
@@ -272,7 +266,7 @@ test "digging is still quoted after a bump into the wall by the door" {
   var game = at_the_door_under(7, 2)
   wall = Direction.all.first_where(way => game.day.verdict(way) is :blocked(:no_road))
   game.handle(:arrow(wall else panic("this door has a wall beside it")))
-  expect view.draw(game).text().contains("There's no road that way.")
+  expect screen_of(game).contains("There's no road that way.")
   check_digging(game)
 }
 
@@ -284,7 +278,7 @@ test "and when an offer lapses just as the rider gets to the door" {
   }
 
   courier.ride_to(edit game, game.day.load.items[2].job.to)
-  expect view.draw(game).text().contains("Someone else has taken the gas bottle.")
+  expect screen_of(game).contains("Someone else has taken the gas bottle.")
   check_digging(game)
 }
 

@@ -1,15 +1,8 @@
-// A Session runs the view with no terminal.
 import extra/tui
 import ./grid { Spot }
 import ./helpers/courier
-
-// Types the keys, and returns the text on the screen.
-fn screen_after(edit game: App, keys: Str, size: (Int, Int) = (80, 24)) -> Text {
-  var session = ui.Session.new(size)
-  session.send_keys(keys)
-  frame = session.render((edit provider) => with ui.View = edit provider { show(edit game) })
-  frame.text()
-}
+import ./helpers/screen { press, smallest_window }
+import ./job { Tag }
 
 test "the arrows, WASD and HJKL each ride one square" {
   (keys, mark, spot) = each(
@@ -19,30 +12,30 @@ test "the arrows, WASD and HJKL each ride one square" {
     (["\x1b[D", "a", "h"], "<=", Spot { x: 12, y: 7 }),
   )
   var game = App.new(1)
-  expect screen_after(edit game, each(keys)).contains(mark) and game.day.spot == spot
+  expect press(edit game, each(keys)).contains(mark) and game.day.spot == spot
 }
 
 test "riding maps more of the city" {
   var game = App.new(1)
-  fog_at_first = screen_after(edit game, "").count("░")
-  expect 0 < screen_after(edit game, "dddd").count("░") < fog_at_first
+  fog_at_first = press(edit game, "").count("░")
+  expect 0 < press(edit game, "dddd").count("░") < fog_at_first
 }
 
 test "? shows the help, and the key that closes it doesn't move the bike" {
   var game = App.new(1)
-  expect screen_after(edit game, "?").contains("at 10 minutes an item")
-  expect screen_after(edit game, "d").contains("sofa") and game.day.spot == Spot { x: 13, y: 7 }
+  expect press(edit game, "?").contains("at 10 minutes an item")
+  expect press(edit game, "d").contains("sofa") and game.day.spot == Spot { x: 13, y: 7 }
 }
 
 test "a window that's too small pauses the game" {
   var game = App.new(1)
-  expect screen_after(edit game, "d", each((79, 24), (80, 23))).contains("needs 80 columns")
+  expect press(edit game, "d", each((79, 24), (80, 23))).contains("needs 80 columns")
   expect game.day.spot == Spot { x: 13, y: 7 }
 }
 
 test "a large window has the game in its middle" {
   var game = App.new(1)
-  expect screen_after(edit game, "", (100, 30)).lines()[3].starts_with("{" ".repeat(11)}Room for")
+  expect press(edit game, "", (100, 30)).lines[3].starts_with("{" ".repeat(11)}Room for")
 }
 
 test "the results follow the last move of the day" {
@@ -51,8 +44,8 @@ test "the results follow the last move of the day" {
     game.handle(:arrow(if game.day.heading is :east { :west } else { :east }))
   }
 
-  expect screen_after(edit game, " ").contains("The day's fares came to $0.")
-  expect screen_after(edit game, "y").contains("Day 2  08:00")
+  expect press(edit game, " ").contains("The day's fares came to $0.")
+  expect press(edit game, "y").contains("Day 2  08:00")
 }
 
 // In city 7 the sofa is six squares west of the depot.
@@ -60,12 +53,12 @@ const fetch_sofa = "aaaaaa "
 
 test "a sofa at the side is flagged before it's strapped, before it's ridden and before it tips" {
   var game = App.new(7)
-  expect screen_after(edit game, "{fetch_sofa}a").contains("topples")
-  expect screen_after(edit game, " ").contains("← WILL TIP THE BIKE")
-  expect screen_after(edit game, "a").contains("Riding ← will tip the bike! That costs 30 min.")
+  expect press(edit game, "{fetch_sofa}a").contains("topples")
+  expect press(edit game, " ").contains("← WILL TIP THE BIKE")
+  expect press(edit game, "a").contains("Riding ← will tip the bike! That costs 30 min.")
   expect game.day.spills == 0
-  expect screen_after(edit game, "y").contains("Crash! Nothing broke.")
-  expect screen_after(edit game, "w ").contains("Steady")
+  expect press(edit game, "y").contains("Crash! Nothing broke.")
+  expect press(edit game, "w ").contains("Steady")
 }
 
 // Every key that an ordinary keyboard has, with each set of modifiers, and then a pasted y.
@@ -80,11 +73,11 @@ fn all_events() -> List<tui.Event> {
 // The events that have a result, when each is the next after these keys in city 7.
 fn events_that(keys: Str, has_result: fn(App, ui.Session) -> Bool) -> List<tui.Event> {
   var start = App.new(7)
-  _ = screen_after(edit start, keys)
+  _ = press(edit start, keys)
   all_events().filter(event => {
-    var game = copy start, session = ui.Session.new((80, 24))
+    var game = copy start, session = ui.Session.new(smallest_window)
     session.send_event(event)
-    _ = session.render((edit provider) => with ui.View = edit provider { show(edit game) })
+    _ = screen.show(edit game, edit session)
     has_result(game, session)
   })
 }
@@ -100,68 +93,68 @@ test "only a plain y agrees to a spill, to losing a job or to quitting" {
 test "Space and Enter pick up and strap on, and at a warning they turn it down, as n and Esc do" {
   var game = App.new(7)
   act = each(" ", "\r")
-  expect screen_after(edit game, "aaaaaa{act}a{act}a").contains("will tip the bike!")
-  expect not screen_after(edit game, each(act, "n", "\x1b")).contains("will tip the bike!")
-  _ = screen_after(edit game, "y")
+  expect press(edit game, "aaaaaa{act}a{act}a").contains("will tip the bike!")
+  expect not press(edit game, each(act, "n", "\x1b")).contains("will tip the bike!")
+  _ = press(edit game, "y")
   expect game.day.spills == 0
 }
 
 test "a warning can't be agreed to while the window is too small to show it" {
   var game = App.new(7)
-  _ = screen_after(edit game, "{fetch_sofa}a a")
-  _ = screen_after(edit game, "y", (80, 23))
-  expect game.day.spills == 0 and screen_after(edit game, "").contains("will tip the bike!")
+  _ = press(edit game, "{fetch_sofa}a a")
+  _ = press(edit game, "y", (80, 23))
+  expect game.day.spills == 0 and press(edit game, "").contains("will tip the bike!")
 }
 
 test "a sofa is turned away from an alley, and can be lifted off and given up" {
   var game = App.new(7)
-  expect screen_after(edit game, "{fetch_sofa} dddds").contains("6 wide, and the gap is 3.")
-  expect screen_after(edit game, "r\tx").contains("Leave the sofa (A) here, and lose the fare?")
-  _ = screen_after(edit game, "ys")
+  expect press(edit game, "{fetch_sofa} dddds").contains("6 wide, and the gap is 3.")
+  expect press(edit game, "r\tx").contains("Leave the sofa (A) here, and lose the fare?")
+  _ = press(edit game, "ys")
   expect game.day.spot == Spot { x: 11, y: 8 }
 }
 
 test "a late sofa counts for half its $32 wherever the score is shown" {
   var game = App.new(7)
   four_hours = "da".repeat(20)
-  at_the_door = screen_after(edit game, "{fetch_sofa} {four_hours}ddddwwddwwwwdd ")
+  at_the_door = press(edit game, "{fetch_sofa} {four_hours}ddddwwddwwwwdd ")
   expect at_the_door.contains("Delivered the sofa late for $16.")
   expect at_the_door.contains("Fares $16\n")
 
-  results = screen_after(edit game, "ad".repeat(30))
+  results = press(edit game, "ad".repeat(30))
   expect results.contains("The day's fares came to $16.")
   expect results.contains("12:44 sofa        $16 late")
 
-  expect screen_after(edit game, "y").contains("Day 2  08:00  Fares $0\n")
-  expect screen_after(edit game, "ad".repeat(60)).contains("before this one paid $16.")
+  expect press(edit game, "y").contains("Day 2  08:00  Fares $0\n")
+  expect press(edit game, "ad".repeat(60)).contains("before this one paid $16.")
 }
 
 test "a sofa that's delivered on the minute that it's due isn't called late" {
   var game = App.new(7)
   dawdling = "{"da".repeat(13)}dddaaar "
-  at_the_door = screen_after(edit game, "{fetch_sofa} {dawdling}ddddwwddwwwwdd ")
+  at_the_door = press(edit game, "{fetch_sofa} {dawdling}ddddwwddwwwwdd ")
   expect game.day.clock == game.day.deliveries[0].job.due
   expect at_the_door.contains("Delivered the sofa for $32.")
-  expect screen_after(edit game, "ad".repeat(40)).contains("11:50 sofa        $32\n")
+  expect press(edit game, "ad".repeat(40)).contains("11:50 sofa        $32\n")
 
   // It's still the best day after two with no fares.
   two_more_days = "y{"ad".repeat(60)}".repeat(2)
-  expect screen_after(edit game, two_more_days).contains("before this one paid $32.")
+  expect press(edit game, two_more_days).contains("before this one paid $32.")
 }
 
 test "the results list each delivery, and the best day so far" {
   var game = App.new(7)
   courier.work_all_day(edit game, 3)
-  screen = screen_after(edit game, "")
+  results = press(edit game, "")
   first_day = game.day
   for delivery in first_day.deliveries {
-    expect screen.contains("{schedule.time_text(delivery.time)} {delivery.job.cargo.title}")
+    expect results.contains("{schedule.time_text(delivery.time)} {delivery.job.cargo.title}")
   }
 
   game.handle(:yes)
   courier.work_all_day(edit game, 1)
-  expect screen_after(edit game, "").contains("before this one paid ${first_day.earnings()}.")
-  _ = screen_after(edit game, "qy")
+  expect press(edit game, "").contains("before this one paid ${first_day.earnings()}.")
+  _ = press(edit game, "qy")
   expect game.has_quit
 }
 
@@ -170,10 +163,10 @@ const day_ending_on_a_lift = "{fetch_sofa} {"da".repeat(48)}dr"
 
 test "an Esc or an n that was meant for packing does nothing at the results" {
   var game = App.new(7)
-  results = screen_after(edit game, day_ending_on_a_lift)
+  results = press(edit game, day_ending_on_a_lift)
   expect results.contains("Day 1  18:04") and results.contains("Still with you 1 ")
   for key in ["\x1b", "n"] {
-    expect screen_after(edit game, key) == results
+    expect press(edit game, key).lines == results.lines
     expect not game.has_quit and game.question is none
   }
 }
@@ -197,51 +190,51 @@ test "in any scene, no key but Ctrl-C quits without asking" {
 test "at the results or their help, q asks below the results, and only a plain y agrees" {
   set_time_limit(120s)
   var game = App.new(7)
-  results = screen_after(edit game, idle_day)
+  results = press(edit game, idle_day)
   expect results.contains("Day 1  18:02") and results.contains("The day's fares came to $0.")
   keys = each("q", "?q")
-  expect screen_after(edit game, keys).lines()
-    == results.lines()[..22] + ["Quit the game? Nothing is saved.", "y yes   n no"]
+  asked = press(edit game, keys)
+  expect asked.above_message() == results.above_message()
+  expect asked.message() == "Quit the game? Nothing is saved." and asked.hint() == "y yes   n no"
   expect events_that_quit("{idle_day}{keys}") == [ctrl_c, :key(:char('y'), :plain)]
 }
 
 test "any other key that the game uses turns that question down, and does nothing else" {
   var game = App.new(7)
-  results = screen_after(edit game, idle_day)
-  expect results.lines()[23] == "y ride again tomorrow   q quit"
+  results = press(edit game, idle_day)
+  expect results.hint() == "y ride again tomorrow   q quit"
   evening = game.day
   arrows: List<Text> = ["\x1b[A", "\x1b[B", "\x1b[C", "\x1b[D"]
   for key in "nq \x1b\r\tgrx?wasdhjkl".char_list().map(key => "{key}") + arrows {
-    expect screen_after(edit game, "q{key}") == results and game.day == evening
+    expect press(edit game, "q{key}").lines == results.lines and game.day == evening
   }
 
-  morning = screen_after(edit game, "y")
+  morning = press(edit game, "y")
   expect morning.contains("Day 2  08:00") and morning.contains("16% mapped")
 }
 
 test "q quits at once in a window that's too small, by day or at the results" {
   var game = App.new(7), session = ui.Session.new((80, 23))
-  _ = screen_after(edit game, each("", idle_day))
+  _ = press(edit game, each("", idle_day))
   session.send_keys("q")
-  _ = session.render((edit provider) => with ui.View = edit provider { show(edit game) })
+  _ = screen.show(edit game, edit session)
   expect session.has_quit()
 }
 
 test "a spill of the eggs and the mirror names both, before and after" {
   var game = App.new(7)
-  expect screen_after(edit game, "aaaassaa a ssaawwaa a w").lines()[22]
+  expect press(edit game, "aaaassaa a ssaawwaa a w").message()
     == "Riding ↑ will tip the bike! That costs 40 min, and breaks CD. Do it anyway?"
-  crash = screen_after(edit game, "y")
+  crash = press(edit game, "y")
   expect crash.contains("Day 1  09:12")
-  expect crash.lines()[22] == "Crash! That's the end of the mirror, eggs."
+  expect crash.message() == "Crash! That's the end of the mirror, eggs."
 }
 
 test "the top would bury both the cake and the eggs, and the left and the right nothing" {
   var game = App.new(7)
-  lines = screen_after(edit game, "dd  ssaassaassaawwwwaa  ssaawwaa ").lines()
-  expect lines[17].contains("↑ top") and lines[18].ends_with("under D       buries CE")
-
-  // Below the left and the right, nothing follows the board's last word.
-  expect lines[15].contains("← left") and lines[16].ends_with("waiting")
-  expect lines[19].contains("→ right") and lines[20].ends_with("under CD")
+  packing = press(edit game, "dd  ssaassaassaawwwwaa  ssaawwaa ")
+  expect packing.side(:top).starts_with("↑ top") and packing.drawback(:top) == "buries CE"
+  expect packing.side(:left).starts_with("← left") and packing.drawback(:left) == ""
+  expect packing.side(:right).starts_with("→ right") and packing.drawback(:right) == ""
+  expect [Tag.a, :c, :e].map(tag => packing.status(tag)) == ["waiting", "under D", "under CD"]
 }

@@ -3,10 +3,8 @@ import ../app { App }
 import ../grid { Direction }
 import ../job { Job, Tag }
 import ../pile { Pile, Side }
-import ../view
 import ./courier
-
-fn screen_line(game: App, row: Int) -> Text { view.draw(game).text().lines()[row] }
+import ./screen { screen_of }
 
 // This doesn't use the screen's own `letters`, so that a slip there is noticed.
 fn letters_of(jobs: [Job]) -> Text {
@@ -22,7 +20,7 @@ fn letters_of(jobs: [Job]) -> Text {
 pub fn check_spill(game: App, direction: Direction) {
   var tried = copy game
   tried.handle(:arrow(direction))
-  warning = screen_line(tried, 22)
+  warning = screen_of(tried).message()
   tried.handle(:yes)
   expect tried.day.spills == game.day.spills + 1
 
@@ -32,7 +30,7 @@ pub fn check_spill(game: App, direction: Direction) {
 
   // A spill that ends the day goes straight to the results.
   if tried.phase() is :evening { return }
-  crash = screen_line(tried, 22)
+  crash = screen_of(tried).message()
   if broken.is_empty() {
     expect crash == "Crash! Nothing broke."
   } else {
@@ -59,23 +57,22 @@ fn letters_if_any(jobs: [Job]) -> Text? {
 
 // Straps the next item to each side in turn. The game has to be waiting for that choice.
 pub fn check_sides(game: App) {
-  lines = view.draw(game).text().lines().map(line => copy line)
+  screen = screen_of(game)
   next = game.day.ground[0].job
-  for index, side in Side.all {
+  for side in Side.all {
     var tried = copy game
     courier.strap(edit tried, side)
     load = tried.day.load
     buried = load.jobs().filter(job => lifted_to_reach(load, job).has(next))
-    expect text_after(lines[16 + 2 * index], "buries") == letters_if_any(buried)
+    expect text_after(screen.drawback(side), "buries") == letters_if_any(buried)
   }
 }
 
 // The board also says what each job is under, counting an item that's about to be strapped on.
 pub fn check_board(game: App) {
-  lines = view.draw(game).text().lines().map(line => copy line)
+  screen = screen_of(game)
   load = game.shown_load()
   for job in load.jobs() {
-    under = text_after(lines[16 + Int(job.tag)], "under").map(rest => copy rest.cut(' ').0)
-    expect under == letters_if_any(lifted_to_reach(load, job))
+    expect text_after(screen.status(job.tag), "under") == letters_if_any(lifted_to_reach(load, job))
   }
 }

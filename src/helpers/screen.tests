@@ -5,6 +5,7 @@ import extra/tui { Frame, Run, Style }
 import ../app { App }
 import ../grid { Direction, Spot }
 import ../job { Tag }
+import ../pile { Side }
 import ../view
 
 pub const smallest_window = (80, 24)
@@ -24,12 +25,20 @@ table Field | column: Int | width: Int {
   fare      | 20          | 3
   deadline  | 24          | 8
   time      | 33          | 6
+  status    | 40          | 11
 }
 
-// The panel on the right lists the moves, a row for each.
+// The panel on the right has a row for each move or, while packing, two for each side.
 const panel_column = 52
 const panel_width = 28
 const moves_top = 16
+const sides_top = 15
+const rows_per_side = 2
+
+// These are on the page of results.
+const receipts_top = 5
+const receipt_rows = 12
+const counts_row = 18
 
 pub type Screen { pub readonly frame: Frame, pub readonly lines: List<Text> }
 
@@ -56,6 +65,8 @@ pub fn show(edit game: App, edit session: ui.Session) -> Screen {
 
 pub fn Screen.contains(self, words: Str) -> Bool { @frame.text().contains(words) }
 
+pub fn Screen.count(self, words: Str) -> Int { @frame.text().count(words) }
+
 // The text in those cells, without the blanks at its end.
 fn Screen.cells(self, column: Int, row: Int, width: Int) -> Text {
   var text = ""
@@ -74,6 +85,10 @@ fn Screen.run_at(self, column: Int, row: Int) -> Run {
 
   panic("the row ends before that cell")
 }
+
+pub fn Screen.below_heading(self) -> List<List<Run>> { copy @frame.runs()[heading_row + 1..] }
+
+pub fn Screen.above_message(self) -> List<Text> { copy @lines[..message_row] }
 
 pub fn Screen.clock(self) -> Text {
   heading = @lines[heading_row]
@@ -122,6 +137,9 @@ pub fn Screen.time_style(self, tag: Tag) -> Style {
 
 pub fn Screen.has_red_time(self, tag: Tag) -> Bool { @time_style(tag).color is :red }
 
+// Where the cargo is, as in "waiting" or "under BC".
+pub fn Screen.status(self, tag: Tag) -> Text { @field(tag, :status) }
+
 // The letters of the rows that are marked as followed.
 pub fn Screen.marked_rows(self) -> Text {
   titles = Tag.all.map(tag => @title(tag))
@@ -139,3 +157,20 @@ pub fn Screen.moves(self) -> List<Text> { Direction.all.map(direction => @move(d
 pub fn Screen.marked_moves(self) -> Text {
   @moves().filter(move => move.ends_with("◂ next")).map(move => copy move.cut(' ').0).join("")
 }
+
+// What the load would be with the next item on that side.
+pub fn Screen.side(self, side: Side) -> Text {
+  @cells(panel_column, sides_top + rows_per_side * Int(side), panel_width)
+}
+
+// What would be wrong with that load, as in "buries CE".
+pub fn Screen.drawback(self, side: Side) -> Text {
+  copy @cells(panel_column, sides_top + rows_per_side * Int(side) + 1, panel_width).trim_start()
+}
+
+pub fn Screen.receipts(self) -> List<Text> {
+  copy @lines[receipts_top..receipts_top + receipt_rows]
+}
+
+// How many jobs were delivered, and what became of the rest.
+pub fn Screen.counts(self) -> Text { @lines[counts_row] }
