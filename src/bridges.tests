@@ -1,7 +1,7 @@
 // Bridges, as a player sees them.
 import ./app { App }
-import ./following { hung_on_the_left }
 import ./grid { Spot }
+import ./helpers/city_seven { hung_on_the_left, second_picked_up }
 import ./helpers/screen { press }
 import ./job { Tag }
 
@@ -56,7 +56,7 @@ test "a way over a bridge underlines it, and g delivers at the time that was sho
 
 test "a spill toward a bridge costs what any other does, and turning it down nothing" {
   var game = App.new(7)
-  screen = press(edit game, "dd  wwwwddss a ww")
+  screen = press(edit game, "{second_picked_up}a ww")
   start = game.day
   expect screen.clock() == "08:28" and start.city.at(start.spot.next(:east)) is :bridge(_)
   expect screen.square(east_of_bike(game, 1)) == "!!"

@@ -1,6 +1,10 @@
 // Times, following a job and riding there, as a player of city 7 sees them.
 import ./app { App }
 import ./grid { Spot }
+import ./helpers/city_seven {
+  asked_to_give_up, hung_on_the_left, idle_morning, second_picked_up, sofa_aboard, sofa_at_dusk,
+  sofa_picked_up, sofa_route, third_picked_up,
+}
 import ./helpers/screen { press }
 import ./job { Tag }
 
@@ -13,7 +17,7 @@ test "each of the morning's jobs has a time" {
 
 test "the times follow the chosen side, and one that's too wide and lopsided leaves no way" {
   var game = App.new(7)
-  top = press(edit game, "dd  wwwwddss ")
+  top = press(edit game, second_picked_up)
   expect top.clock() == "08:20" and top.time(:e) == "09:22?" and top.time(:f) == "09:08?"
   right = press(edit game, "d")
   expect right.time(:e) == "09:36?" and right.time(:f) == "09:32?"
@@ -25,19 +29,17 @@ test "the times follow the chosen side, and one that's too wide and lopsided lea
 
 test "a time includes the digging that the chosen side would add" {
   var game = App.new(7)
-  top = press(edit game, "dd  ssaassaassaawwwwaa  ssaawwaa ")
+  top = press(edit game, third_picked_up)
   expect top.clock() == "08:56" and top.time(:e) == "09:20"
   expect press(edit game, each("a", "d")).time(:e) == "09:10"
 }
 
 test "a time is red if it's after that job's deadline" {
   var game = App.new(7)
-  screen = press(edit game, "ad".repeat(19))
+  screen = press(edit game, idle_morning)
   expect screen.clock() == "11:44" and screen.time(:a) == "12:32?" and screen.time(:b) == "12:48?"
   expect screen.has_red_time(:a) and not screen.has_red_time(:b)
 }
-
-const sofa_at_dusk = "aaaaaa  ddddwwddwwwwddaassss{"ws".repeat(44)}"
 
 test "a time can pass closing time" {
   var game = App.new(7)
@@ -66,10 +68,10 @@ test "a job is still followed when it's picked up, lifted off or handed back" {
 
 test "a job that's delivered, given up, broken or withdrawn isn't, though its letter is reused" {
   (before, letter, ending) = each(
-    ("\taaaaaa  ddddwwddwwwwdd", "A", " "),
-    ("\taaaaaa  drx", "A", "y"),
-    ("aaaassaa a ssaawwaa a \t\t\tw", "C", "y"),
-    ("\t{"ad".repeat(19)}a", "A", "a"),
+    ("\t{sofa_aboard}{sofa_route}", "A", " "),
+    ("\t{asked_to_give_up}", "A", "y"),
+    ("{hung_on_the_left}\t\t\tw", "C", "y"),
+    ("\t{idle_morning}a", "A", "a"),
   )
   var game = App.new(7)
   expect press(edit game, before).marked_rows() == letter
@@ -96,7 +98,7 @@ test "the way to the sofa is drawn and its first move marked, and both are kept 
 
 test "while packing, the way is drawn to the address for the chosen side, and then it stays" {
   var game = App.new(7)
-  top = press(edit game, "\taaaaaa ")
+  top = press(edit game, "\t{sofa_picked_up}")
   expect top.contains("<=→·→·→·↑·") and top.time(:a) == "08:44?"
   left = press(edit game, "a")
   expect not left.contains("→·") and left.times() == List.filled(6, "no way")
@@ -131,8 +133,6 @@ test "g rides on to the address only once that way is mapped" {
   expect delivered.marked_rows() == ""
 }
 
-pub const hung_on_the_left = "aaaassaa a ssaawwaa a "
-
 test "g takes a lopsided load the long way around, with no warning" {
   var game = App.new(7)
   hung = press(edit game, hung_on_the_left)
@@ -157,7 +157,7 @@ test "at a warning, g only turns it down" {
 
 test "g stops where its job is withdrawn" {
   var game = App.new(7)
-  start = press(edit game, "ad".repeat(19))
+  start = press(edit game, idle_morning)
   expect start.clock() == "11:44" and game.day.spot == Spot { x: 13, y: 7 }
   stopped = press(edit game, "\tg")
   expect stopped.clock() == "11:52" and game.day.spot == Spot { x: 11, y: 7 }

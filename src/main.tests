@@ -1,8 +1,13 @@
 // These tests run the real main on a fake terminal. Time is simulated, so waiting takes no time.
+// The program opens on the help, which is why the keys begin with a Space.
 import sockets { FakeSignals }
 import system { FakeEnv, FakeLog, FakeStdin, FakeStdout }
 import unix { FakeTerminal }
 import extra/tui
+import ./helpers/city_seven {
+  idle_day, idle_morning, sofa_aboard, sofa_delivered, sofa_delivered_late, sofa_on_the_ground,
+  sofa_route,
+}
 import ./helpers/screen { Screen }
 
 with Env = FakeEnv.new(),
@@ -51,7 +56,7 @@ test "what each day paid is printed on the way out" {
   Env.arguments = ["--city", "7"]
 
   // The sofa's fare is $32. It's late on the first day, and nothing is delivered on the second.
-  Stdin.after(1s, " aaaaaa  {"da".repeat(20)}ddddwwddwwwwdd ")
+  Stdin.after(1s, " {sofa_delivered_late}")
   Stdin.after(2s, "{"ad".repeat(30)}yqy")
   expect main() == 0 and Stdout.out.ends_with("City 7, day 1: $16\nCity 7, day 2: $0\n")
 }
@@ -59,19 +64,18 @@ test "what each day paid is printed on the way out" {
 test "so is what an unfinished day has paid" {
   run_as_written()
   Env.arguments = ["--city", "7"]
-  Stdin.after(1s, " aaaaaa  ddddwwddwwwwdd qy")
+  Stdin.after(1s, " {sofa_delivered}qy")
   expect main() == 0 and Stdout.out.ends_with("City 7, day 1: $32\n")
 }
 
-// In city 7 this fetches the sofa, and lifts it off again a square away from its door.
-const sofa_on_the_ground = " aaaaaa  dr"
-const reload_and_deliver = " dddwwddwwwwdd "
+// This goes on from `sofa_on_the_ground`.
+const reload_and_deliver = " {sofa_route[1..]} "
 
 // A terminal sends Alt and a key as Esc and that key.
 test "Alt-y doesn't give up the cargo that's being strapped on" {
   run_as_written()
   Env.arguments = ["--city", "7"]
-  Stdin.after(1s, sofa_on_the_ground)
+  Stdin.after(1s, " {sofa_on_the_ground}")
   Stdin.after(2s, "\x1by")
   Stdin.after(3s, "{reload_and_deliver}qy")
   expect main() == 0 and Stdout.out.ends_with("City 7, day 1: $32\n")
@@ -81,8 +85,8 @@ test "Alt and a key does nothing, on the road, while packing or at the results" 
   set_time_limit(120s)
   run_as_written()
   (before, after, printed) = each(
-    (" aaaaaa  d", "dddwwddwwwwdd ", "day 1: $32\n"),
-    (sofa_on_the_ground, reload_and_deliver, "day 1: $32\n"),
+    (" {sofa_aboard}d", "{sofa_route[1..]} ", "day 1: $32\n"),
+    (" {sofa_on_the_ground}", reload_and_deliver, "day 1: $32\n"),
     (" {"ad".repeat(55)}", "y", "day 2: $0\n"),
   )
   Env.arguments = ["--city", "7"]
@@ -95,13 +99,10 @@ test "Alt and a key does nothing, on the road, while packing or at the results" 
 test "Esc by itself still asks whether to leave the cargo" {
   run_as_written()
   Env.arguments = ["--city", "7"]
-  Stdin.after(1s, "{sofa_on_the_ground}\x1b")
+  Stdin.after(1s, " {sofa_on_the_ground}\x1b")
   Stdin.after(2s, "nqy")
   expect main() == 0 and Stdout.out.contains("lose the fare?")
 }
-
-// In city 7 this closes the help, and reaches the results with $0.
-const idle_day = " {"ad".repeat(50)}a"
 
 // All the output from the first day's fares on.
 fn printed_fares() -> Text {
@@ -112,7 +113,7 @@ fn printed_fares() -> Text {
 test "q and y at the results quit without starting another day, even if the y repeats" {
   run_as_written()
   Env.arguments = ["--city", "7"]
-  Stdin.after(1s, "{idle_day}q")
+  Stdin.after(1s, " {idle_day}q")
   Stdin.after(2s, each("y", "yyy"))
   expect main() == 0 and Stdout.out.contains("Quit the game? Nothing is saved.")
   expect printed_fares() == "City 7, day 1: $0\n"
@@ -121,14 +122,14 @@ test "q and y at the results quit without starting another day, even if the y re
 test "a rider who turns down quitting at the results can ride another day" {
   run_as_written()
   Env.arguments = ["--city", "7"]
-  Stdin.after(1s, "{idle_day}?qnyqy")
+  Stdin.after(1s, " {idle_day}?qnyqy")
   expect main() == 0 and printed_fares() == "City 7, day 1: $0\nCity 7, day 2: $0\n"
 }
 
 test "Ctrl-C at the results quits at once, with or without the question up" {
   run_as_written()
   Env.arguments = ["--city", "7"]
-  Stdin.after(1s, "{idle_day}{each("", "q")}\x03")
+  Stdin.after(1s, " {idle_day}{each("", "q")}\x03")
   expect main() == 130 and printed_fares() == "City 7, day 1: $0\n"
 }
 
@@ -136,7 +137,7 @@ test "with NO_COLOR, a late time is in reverse video, and one that's on time isn
   run_as_written()
   Env.arguments = ["--city", "7"]
   Env.vars["NO_COLOR"] = "1"
-  Stdin.after(1s, " {"ad".repeat(19)}")
+  Stdin.after(1s, " {idle_morning}")
   Stdin.after(2s, "\x03")
   _ = main()
 

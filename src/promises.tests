@@ -1,6 +1,6 @@
 // What the board promises, and whether the player then gets it.
 import ./app { App }
-import ./following { hung_on_the_left }
+import ./helpers/city_seven { hung_on_the_left, idle_morning, sofa_aboard, three_high }
 import ./helpers/screen { Screen, press }
 
 test "a waiting job's time counts turning back at its door" {
@@ -39,7 +39,7 @@ test "so it has while I'm choosing a side for the first item" {
 
 test "a row says $0 if I'd reach its address at 18:00 or later" {
   var game = App.new(7)
-  dusk = press(edit game, "aaaaaa  ddddwwddwwwwdadadad{"r ".repeat(51)}")
+  dusk = press(edit game, "{sofa_aboard}ddddwwddwwwwdadadad{"r ".repeat(51)}")
   expect dusk.clock() == "17:48" and dusk.fare_and_time(:a) == ("$16", "17:50")
   expect dusk.fare_and_time(:d) == ("$0", "18:18?") and dusk.fare_and_time(:c) == ("$12", "no way")
   expect press(edit game, "r ").fare_and_time(:a) == ("$0", "18:00")
@@ -47,15 +47,12 @@ test "a row says $0 if I'd reach its address at 18:00 or later" {
 
 test "a row says $0 if I'd reach its door after the deadline, but not on that minute" {
   var game = App.new(7)
-  screen = press(edit game, "ad".repeat(19))
+  screen = press(edit game, idle_morning)
   expect screen.clock() == "11:44" and screen.fare_and_time(:c) == ("$10", "12:52?")
   expect screen.fare_and_time(:a) == ("$0", "12:32?")
     and screen.fare_and_time(:d) == ("$0", "12:56?")
   expect press(edit game, "ad").fare_and_time(:e) == ("$11", "12:32?")
 }
-
-// In city 7 this stacks the cake (E), the eggs and the mirror.
-const three_high = "dd  ssaassaassaawwwwaa  ssaawwaa  "
 
 test "digging that runs past 18:00 doesn't make a row say $0" {
   var game = App.new(7)
@@ -74,7 +71,7 @@ fn granny_lapses(edit game: App, start: Str, repacks: Int, last_keys: Str) -> Sc
 
 test "I'm told if the followed job is withdrawn while I lift cargo, until my next key" {
   var game = App.new(7)
-  screen = granny_lapses(edit game, "aaaaaa  ", 15, "r")
+  screen = granny_lapses(edit game, sofa_aboard, 15, "r")
   expect screen.clock() == "10:52" and screen.message() == "Someone else has taken the granny."
   expect press(edit game, "w").message().starts_with("A, sofa: ")
 }

@@ -1,5 +1,9 @@
 import extra/tui
 import ./grid { Spot }
+import ./helpers/city_seven {
+  asked_to_give_up, hung_on_the_left, idle_day, sofa_aboard, sofa_delivered_late, sofa_picked_up,
+  sofa_route, third_picked_up, warned_of_a_spill,
+}
 import ./helpers/courier
 import ./helpers/screen { press, smallest_window }
 import ./job { Tag }
@@ -48,12 +52,9 @@ test "the results follow the last move of the day" {
   expect press(edit game, "y").contains("Day 2  08:00")
 }
 
-// In city 7 the sofa is six squares west of the depot.
-const fetch_sofa = "aaaaaa "
-
 test "a sofa at the side is flagged before it's strapped, before it's ridden and before it tips" {
   var game = App.new(7)
-  expect press(edit game, "{fetch_sofa}a").contains("topples")
+  expect press(edit game, "{sofa_picked_up}a").contains("topples")
   expect press(edit game, " ").contains("← WILL TIP THE BIKE")
   expect press(edit game, "a").contains("Riding ← will tip the bike! That costs 30 min.")
   expect game.day.spills == 0
@@ -85,8 +86,8 @@ fn events_that(keys: Str, has_result: fn(App, ui.Session) -> Bool) -> List<tui.E
 test "only a plain y agrees to a spill, to losing a job or to quitting" {
   set_time_limit(120s)
   only_y: List<tui.Event> = [:key(:char('y'), :plain)]
-  expect events_that("{fetch_sofa}a a", (game, _) => game.day.spills > 0) == only_y
-  expect events_that("{fetch_sofa} drx", (game, _) => not game.day.lost.is_empty()) == only_y
+  expect events_that(warned_of_a_spill, (game, _) => game.day.spills > 0) == only_y
+  expect events_that(asked_to_give_up, (game, _) => not game.day.lost.is_empty()) == only_y
   expect events_that("q", (game, _) => game.has_quit) == only_y
 }
 
@@ -101,14 +102,14 @@ test "Space and Enter pick up and strap on, and at a warning they turn it down, 
 
 test "a warning can't be agreed to while the window is too small to show it" {
   var game = App.new(7)
-  _ = press(edit game, "{fetch_sofa}a a")
+  _ = press(edit game, warned_of_a_spill)
   _ = press(edit game, "y", (80, 23))
   expect game.day.spills == 0 and press(edit game, "").contains("will tip the bike!")
 }
 
 test "a sofa is turned away from an alley, and can be lifted off and given up" {
   var game = App.new(7)
-  expect press(edit game, "{fetch_sofa} dddds").contains("6 wide, and the gap is 3.")
+  expect press(edit game, "{sofa_aboard}dddds").contains("6 wide, and the gap is 3.")
   expect press(edit game, "r\tx").contains("Leave the sofa (A) here, and lose the fare?")
   _ = press(edit game, "ys")
   expect game.day.spot == Spot { x: 11, y: 8 }
@@ -116,8 +117,7 @@ test "a sofa is turned away from an alley, and can be lifted off and given up" {
 
 test "a late sofa counts for half its $32 wherever the score is shown" {
   var game = App.new(7)
-  four_hours = "da".repeat(20)
-  at_the_door = press(edit game, "{fetch_sofa} {four_hours}ddddwwddwwwwdd ")
+  at_the_door = press(edit game, sofa_delivered_late)
   expect at_the_door.contains("Delivered the sofa late for $16.")
   expect at_the_door.contains("Fares $16\n")
 
@@ -132,7 +132,7 @@ test "a late sofa counts for half its $32 wherever the score is shown" {
 test "a sofa that's delivered on the minute that it's due isn't called late" {
   var game = App.new(7)
   dawdling = "{"da".repeat(13)}dddaaar "
-  at_the_door = press(edit game, "{fetch_sofa} {dawdling}ddddwwddwwwwdd ")
+  at_the_door = press(edit game, "{sofa_aboard}{dawdling}{sofa_route} ")
   expect game.day.clock == game.day.deliveries[0].job.due
   expect at_the_door.contains("Delivered the sofa for $32.")
   expect press(edit game, "ad".repeat(40)).contains("11:50 sofa        $32\n")
@@ -159,7 +159,7 @@ test "the results list each delivery, and the best day so far" {
 }
 
 // In city 7 the day ends at 18:04, as the sofa is lifted off.
-const day_ending_on_a_lift = "{fetch_sofa} {"da".repeat(48)}dr"
+const day_ending_on_a_lift = "{sofa_aboard}{"da".repeat(48)}dr"
 
 test "an Esc or an n that was meant for packing does nothing at the results" {
   var game = App.new(7)
@@ -171,9 +171,6 @@ test "an Esc or an n that was meant for packing does nothing at the results" {
   }
 }
 
-// In city 7 this reaches the results at 18:02, with $0 and 16% mapped.
-const idle_day = "{"ad".repeat(50)}a"
-
 // This asks the session and not the game, so that it would see the view quit by itself.
 fn events_that_quit(keys: Str) -> List<tui.Event> {
   events_that(keys, (_, session) => session.has_quit())
@@ -183,7 +180,8 @@ const ctrl_c = tui.Event.key(:char('c'), :ctrl)
 
 test "in any scene, no key but Ctrl-C quits without asking" {
   set_time_limit(120s)
-  scene = each("", "?", fetch_sofa, "{fetch_sofa}a a", "{fetch_sofa} drx", idle_day, "{idle_day}?")
+  scene =
+    each("", "?", sofa_picked_up, warned_of_a_spill, asked_to_give_up, idle_day, "{idle_day}?")
   expect events_that_quit(scene) == [ctrl_c]
 }
 
@@ -223,7 +221,7 @@ test "q quits at once in a window that's too small, by day or at the results" {
 
 test "a spill of the eggs and the mirror names both, before and after" {
   var game = App.new(7)
-  expect press(edit game, "aaaassaa a ssaawwaa a w").message()
+  expect press(edit game, "{hung_on_the_left}w").message()
     == "Riding ↑ will tip the bike! That costs 40 min, and breaks CD. Do it anyway?"
   crash = press(edit game, "y")
   expect crash.contains("Day 1  09:12")
@@ -232,7 +230,7 @@ test "a spill of the eggs and the mirror names both, before and after" {
 
 test "the top would bury both the cake and the eggs, and the left and the right nothing" {
   var game = App.new(7)
-  packing = press(edit game, "dd  ssaassaassaawwwwaa  ssaawwaa ")
+  packing = press(edit game, third_picked_up)
   expect packing.side(:top).starts_with("↑ top") and packing.drawback(:top) == "buries CE"
   expect packing.side(:left).starts_with("← left") and packing.drawback(:left) == ""
   expect packing.side(:right).starts_with("→ right") and packing.drawback(:right) == ""
