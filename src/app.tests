@@ -218,7 +218,7 @@ test "each side names just the jobs that it would bury, and the board what each 
   _ = check_packing(straps)
 }
 
-test "so they do when one item buries all five others" {
+test "the sides and the board name all five jobs when one item buries them" {
   game = check_packing([
     (:eggs, :top),
     (:rice, :top),

@@ -9,10 +9,14 @@ fn east_of_bike(game: App, squares: Int) -> Spot {
   Spot { ..game.day.spot, x: game.day.spot.x + squares }
 }
 
-test "a mapped bridge is drawn, and the morning's fares and deadlines are as they were" {
+test "a mapped bridge is drawn" {
+  var game = App.new(7)
+  expect press(edit game, "").square(east_of_bike(game, 5)) == "##"
+}
+
+test "each of the morning's jobs has a fare and a deadline" {
   var game = App.new(7)
   screen = press(edit game, "")
-  expect screen.square(east_of_bike(game, 5)) == "##"
   expect Tag.all.map(tag => "{screen.fare(tag)} {screen.deadline(tag)}") == [
     "$32 by 11:50", "$18 by 10:50", "$10 by 12:20", "$14 by 11:50", "$11 by 12:00", "$17 by 12:20",
   ]

@@ -66,7 +66,7 @@ test "a job is still followed when it's picked up, lifted off or handed back" {
   expect game.day.offers.size == 6
 }
 
-test "a job that's delivered, given up, broken or withdrawn isn't, though its letter is reused" {
+test "a job that has ended in any way is no longer followed, though its letter is reused" {
   (before, letter, ending) = each(
     ("\t{sofa_aboard}{sofa_route}", "A", " "),
     ("\t{asked_to_give_up}", "A", "y"),

@@ -61,7 +61,7 @@ test "what each day paid is printed on the way out" {
   expect main() == 0 and Stdout.out.ends_with("City 7, day 1: $16\nCity 7, day 2: $0\n")
 }
 
-test "so is what an unfinished day has paid" {
+test "what an unfinished day has paid is printed on the way out" {
   run_as_written()
   Env.arguments = ["--city", "7"]
   Stdin.after(1s, " {sofa_delivered}qy")

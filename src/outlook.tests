@@ -27,7 +27,7 @@ test "while packing, other cargo on the ground has no time and no way" {
   expect prospects.forecast(eggs) is none and prospects.way_for(eggs) is none
 }
 
-test "nor has any job, if the chosen side would be refused" {
+test "no job has a time or a way while the chosen side would be refused" {
   var today = day_with(["3.."], [(:rice, :top), (:eggs, :top)])
   today.post(job_for(:c, :hens, from: 1, to: 2))
   today.lift_newest()

@@ -51,7 +51,7 @@ test "each of the morning's jobs can be done on time by itself" (seed: u32) {
   }
 }
 
-test "so can each job that's phoned in later, until there's no time for more" (seed: u32) {
+test "each job that's phoned in later can be done on time, until near closing" (seed: u32) {
   var game = App.new(seed)
   var next = game.day.offers.first()
   while next is some(job) { next = do_alone(edit game, job).first() }
@@ -59,7 +59,7 @@ test "so can each job that's phoned in later, until there's no time for more" (s
 }
 
 // The last of these have no time to spare, since they're due just before closing time.
-test "so can each job that replaces a lapsed one, whichever way the rider is facing" (seed: u32) {
+test "each job that replaces a lapsed one can be done on time, from any heading" (seed: u32) {
   set_time_limit(120s)
   var game = App.new(seed)
   ways = each([Direction.east, :west], [Direction.north, :south])
@@ -270,7 +270,7 @@ test "digging is still quoted after a bump into the wall by the door" {
   check_digging(game)
 }
 
-test "and when an offer lapses just as the rider gets to the door" {
+test "digging is still quoted when an offer lapses just as the rider gets to the door" {
   var game = App.new(549)
   for side in [Side.top, :top, :top, :right] {
     take_step(edit game, :visit(0, side))

@@ -31,7 +31,7 @@ test "with cargo aboard, a waiting job's time has a ?, and g still rides to its 
   expect there.clock() == "08:44" and there.message() == "Space picks up the sofa (A)."
 }
 
-test "so it has while I'm choosing a side for the first item" {
+test "a waiting job's time has a ? while I'm choosing a side for the first item" {
   var game = App.new(395)
   expect press(edit game, "ssssssaaaa ").time(:a) == "09:24?"
   expect press(edit game, "x").time(:a) == "09:24"
@@ -76,7 +76,7 @@ test "I'm told if the followed job is withdrawn while I lift cargo, until my nex
   expect press(edit game, "w").message().starts_with("A, sofa: ")
 }
 
-test "so I am while I dig, along with the fare and the digging" {
+test "I'm told if the followed job is withdrawn while I dig, along with the fare and the digging" {
   var game = App.new(7)
   screen = granny_lapses(edit game, three_high, 10, "aa ")
   expect screen.clock() == "11:00"
@@ -84,7 +84,7 @@ test "so I am while I dig, along with the fare and the digging" {
     == "Delivered cake for $11, dug 20 min. Someone else has taken the granny."
 }
 
-test "and in a spill, along with what broke" {
+test "I'm told if the followed job is withdrawn in a spill, along with what broke" {
   var game = App.new(7)
   screen = granny_lapses(edit game, hung_on_the_left, 12, "wy")
   expect screen.clock() == "11:12"

@@ -197,7 +197,7 @@ test "at the results or their help, q asks below the results, and only a plain y
   expect events_that_quit("{idle_day}{keys}") == [ctrl_c, :key(:char('y'), :plain)]
 }
 
-test "any other key that the game uses turns that question down, and does nothing else" {
+test "at the results, any key of the game's but y turns down quitting, and does nothing else" {
   var game = App.new(7)
   results = press(edit game, idle_day)
   expect results.hint() == "y ride again tomorrow   q quit"

@@ -62,7 +62,7 @@ test "of two ways that are as quick, the mapped one comes first" {
   expect way_in(lines, [], each(Direction.east, :south), door)?.is_mapped == true
 }
 
-test "but a quicker way comes first even if it's unmapped" {
+test "a quicker way comes before a mapped one" {
   town = city_from([".....", ".###.", "....."])
   var chart = Chart.new()
   for (x, y) in [(0, 0), (4, 0)] { chart.look_around(town, Spot { x, y }) }

@@ -38,7 +38,7 @@ test "a withdrawal fits on the line with the longest delivery, and with the wors
   }
 }
 
-test "the shorter words still say that a delivery was late, or that nothing broke" {
+test "beside a withdrawal, the message still says that a delivery was late, or that nothing broke" {
   (job, missed) = (job_for(:a, :telly), job_for(:b, :palm))
   late = Delivery { job, time: job.due + 1, paid: 5 }
   expect notice_text(:delivered(late, 1, missed), Pile.new()).0
