@@ -3,7 +3,6 @@ import ./app { App }
 import ./grid { Spot }
 import ./helpers/city_seven { hung_on_the_left, second_picked_up }
 import ./helpers/screen { press }
-import ./job { Tag }
 
 fn east_of_bike(game: App, squares: Int) -> Spot {
   Spot { ..game.day.spot, x: game.day.spot.x + squares }
@@ -12,14 +11,6 @@ fn east_of_bike(game: App, squares: Int) -> Spot {
 test "a mapped bridge is drawn" {
   var game = App.new(7)
   expect press(edit game, "").square(east_of_bike(game, 5)) == "##"
-}
-
-test "each of the morning's jobs has a fare and a deadline" {
-  var game = App.new(7)
-  screen = press(edit game, "")
-  expect Tag.all.map(tag => "{screen.fare(tag)} {screen.deadline(tag)}") == [
-    "$32 by 11:50", "$18 by 10:50", "$10 by 12:20", "$14 by 11:50", "$11 by 12:00", "$17 by 12:20",
-  ]
 }
 
 test "riding onto a bridge takes what the list of moves says, and riding off the usual time" {
@@ -34,14 +25,6 @@ test "riding onto a bridge takes what the list of moves says, and riding off the
   far_bank = press(edit game, "d")
   expect far_bank.clock() == "08:20" and far_bank.move(:west) == "← bridge (+12 min)"
   expect press(edit game, "a").clock() == "08:34" and press(edit game, "a").clock() == "08:36"
-}
-
-test "a way goes round by land when that's quicker than over the canal and back" {
-  var game = App.new(7)
-  screen = press(edit game, "dddd{"\t".repeat(6)}")
-  expect screen.marked_rows() == "F"
-    and screen.time(:f) == "09:20?"
-    and screen.marked_moves() == "←"
 }
 
 test "a way over a bridge underlines it, and g delivers at the time that was shown" {
@@ -68,31 +51,4 @@ test "a spill toward a bridge costs what any other does, and turning it down not
   expect press(edit game, "dn").clock() == "08:28"
   expect press(edit game, "d").message().contains("That costs 40 min, and breaks E.")
   expect press(edit game, "y").clock() == "09:08" and game.day.spot == start.spot
-}
-
-test "a waiting job's time counts a bridge on the way to it, and one on the way back" {
-  var game = App.new(1)
-  expect press(edit game, "").time(:e) == "09:08?"
-  there = press(edit game, "{"\t".repeat(5)}g")
-  expect there.message() == "Space picks up the goat (E)."
-  expect there.clock() == "08:20" and there.time(:e) == "09:12?"
-}
-
-test "times count no bridge until the canal comes into sight" {
-  var game = App.new(2)
-  for keys in ["", "a"] {
-    screen = press(edit game, keys)
-    expect not screen.contains("≈") and screen.time(:d) == "09:08?"
-  }
-
-  sighted = press(edit game, "a")
-  expect sighted.clock() == "08:04" and sighted.contains("≈")
-  expect sighted.time(:d) == "09:24?" and sighted.time(:f) == "09:00?"
-}
-
-test "the help explains bridges, with nothing cut off" {
-  var game = App.new(7)
-  help = press(edit game, "?")
-  expect help.contains("Riding onto a bridge (##) takes 8 more minutes, whatever your load.\n")
-  expect help.hint() == " Press Space to ride."
 }

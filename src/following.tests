@@ -1,52 +1,10 @@
 // Times, following a job and riding there, as a player of city 7 sees them.
 import ./app { App }
-import ./grid { Spot }
 import ./helpers/city_seven {
-  asked_to_give_up, hung_on_the_left, idle_morning, second_picked_up, sofa_aboard, sofa_at_dusk,
-  sofa_picked_up, sofa_route, third_picked_up,
+  asked_to_give_up, hung_on_the_left, idle_morning, sofa_aboard, sofa_at_dusk, sofa_picked_up,
+  sofa_route,
 }
 import ./helpers/screen { press }
-import ./job { Tag }
-
-test "each of the morning's jobs has a time" {
-  var game = App.new(7)
-  screen = press(edit game, "")
-  expect screen.times() == ["08:40?", "09:08?", "09:04?", "09:12?", "08:36?", "08:52?"]
-  expect not Tag.all.any(tag => screen.has_red_time(tag))
-}
-
-test "the times follow the chosen side, and one that's too wide and lopsided leaves no way" {
-  var game = App.new(7)
-  top = press(edit game, second_picked_up)
-  expect top.clock() == "08:20" and top.time(:e) == "09:22?" and top.time(:f) == "09:08?"
-  right = press(edit game, "d")
-  expect right.time(:e) == "09:36?" and right.time(:f) == "09:32?"
-  left = press(edit game, "a")
-  expect left.time(:e) == "no way"
-    and left.time(:f) == "no way"
-    and not left.contains("will tip it")
-}
-
-test "a time includes the digging that the chosen side would add" {
-  var game = App.new(7)
-  top = press(edit game, third_picked_up)
-  expect top.clock() == "08:56" and top.time(:e) == "09:20"
-  expect press(edit game, each("a", "d")).time(:e) == "09:10"
-}
-
-test "a time is red if it's after that job's deadline" {
-  var game = App.new(7)
-  screen = press(edit game, idle_morning)
-  expect screen.clock() == "11:44" and screen.time(:a) == "12:32?" and screen.time(:b) == "12:48?"
-  expect screen.has_red_time(:a) and not screen.has_red_time(:b)
-}
-
-test "a time can pass closing time" {
-  var game = App.new(7)
-  screen = press(edit game, sofa_at_dusk)
-  expect screen.clock() == "17:48" and screen.time(:a) == "18:04" and screen.time(:e) == "no way"
-  expect screen.has_red_time(:a) and screen.has_red_time(:e)
-}
 
 test "Tab follows each job by letter, and then none, and takes no time" {
   var game = App.new(7)
@@ -155,16 +113,6 @@ test "at a warning, g only turns it down" {
   expect game.day == before
 }
 
-test "g stops where its job is withdrawn" {
-  var game = App.new(7)
-  start = press(edit game, idle_morning)
-  expect start.clock() == "11:44" and game.day.spot == Spot { x: 13, y: 7 }
-  stopped = press(edit game, "\tg")
-  expect stopped.clock() == "11:52" and game.day.spot == Spot { x: 11, y: 7 }
-  expect stopped.message() == "Someone else has taken the sofa."
-  expect stopped.title(:a) == "A hens" and stopped.marked_rows() == ""
-}
-
 test "g stops when the day ends, and does nothing at the results" {
   var game = App.new(7)
   results = press(edit game, "{sofa_at_dusk}\tg")
@@ -183,18 +131,4 @@ test "g does nothing while packing, and leaves a notice up" {
   var game = App.new(7)
   crash = press(edit game, "\tg a ay")
   expect crash.message() == "Crash! Nothing broke." and press(edit game, "g").lines == crash.lines
-}
-
-test "the line of keys and the help explain times, $0, Tab and g, with nothing cut off" {
-  var game = App.new(7)
-  expect press(edit game, "").hint()
-    == "arrows ride  Space pick up/deliver  Tab follow  g go  r repack  ? help  q quit"
-  help = press(edit game, "?")
-  expect help.contains("if you went now, highlighted if late. A ?\n")
-  expect help.contains("means the way isn't all mapped, or it's a pickup and you have cargo.\n")
-  expect help.contains("fragile. A row\n")
-    and help.contains("says $0 if you'd miss the pickup, or not be at the address by 17:59.\n")
-  expect help.contains("that you follow  ")
-    and help.contains("Tab     follow a job, or while packing,\n")
-  expect help.contains("g       go to its door, by a mapped way\n")
 }

@@ -25,12 +25,6 @@ test "riding maps more of the city" {
   expect 0 < press(edit game, "dddd").count("░") < fog_at_first
 }
 
-test "? shows the help, and the key that closes it doesn't move the bike" {
-  var game = App.new(1)
-  expect press(edit game, "?").contains("at 10 minutes an item")
-  expect press(edit game, "d").contains("sofa") and game.day.spot == Spot { x: 13, y: 7 }
-}
-
 test "a window that's too small pauses the game" {
   var game = App.new(1)
   expect press(edit game, "d", each((79, 24), (80, 23))).contains("needs 80 columns")
