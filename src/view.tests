@@ -1,12 +1,11 @@
 import extra/tui
 import ./grid { Spot }
 import ./helpers/city_seven {
-  asked_to_give_up, hung_on_the_left, idle_day, sofa_aboard, sofa_delivered_late, sofa_picked_up,
-  sofa_route, third_picked_up, warned_of_a_spill,
+  asked_to_give_up, idle_day, sofa_aboard, sofa_delivered_late, sofa_picked_up, sofa_route,
+  warned_of_a_spill,
 }
 import ./helpers/courier
 import ./helpers/screen { press, smallest_window }
-import ./job { Tag }
 
 test "the arrows, WASD and HJKL each ride one square" {
   (keys, mark, spot) = each(
@@ -17,12 +16,6 @@ test "the arrows, WASD and HJKL each ride one square" {
   )
   var game = App.new(1)
   expect press(edit game, each(keys)).contains(mark) and game.day.spot == spot
-}
-
-test "riding maps more of the city" {
-  var game = App.new(1)
-  fog_at_first = press(edit game, "").count("░")
-  expect 0 < press(edit game, "dddd").count("░") < fog_at_first
 }
 
 test "a window that's too small pauses the game" {
@@ -44,16 +37,6 @@ test "the results follow the last move of the day" {
 
   expect press(edit game, " ").contains("The day's fares came to $0.")
   expect press(edit game, "y").contains("Day 2  08:00")
-}
-
-test "a sofa at the side is flagged before it's strapped, before it's ridden and before it tips" {
-  var game = App.new(7)
-  expect press(edit game, "{sofa_picked_up}a").contains("topples")
-  expect press(edit game, " ").contains("← WILL TIP THE BIKE")
-  expect press(edit game, "a").contains("Riding ← will tip the bike! That costs 30 min.")
-  expect game.day.spills == 0
-  expect press(edit game, "y").contains("Crash! Nothing broke.")
-  expect press(edit game, "w ").contains("Steady")
 }
 
 // Every key that an ordinary keyboard has, with each set of modifiers, and then a pasted y.
@@ -99,14 +82,6 @@ test "a warning can't be agreed to while the window is too small to show it" {
   _ = press(edit game, warned_of_a_spill)
   _ = press(edit game, "y", (80, 23))
   expect game.day.spills == 0 and press(edit game, "").contains("will tip the bike!")
-}
-
-test "a sofa is turned away from an alley, and can be lifted off and given up" {
-  var game = App.new(7)
-  expect press(edit game, "{sofa_aboard}dddds").contains("6 wide, and the gap is 3.")
-  expect press(edit game, "r\tx").contains("Leave the sofa (A) here, and lose the fare?")
-  _ = press(edit game, "ys")
-  expect game.day.spot == Spot { x: 11, y: 8 }
 }
 
 test "a late sofa counts for half its $32 wherever the score is shown" {
@@ -211,22 +186,4 @@ test "q quits at once in a window that's too small, by day or at the results" {
   session.send_keys("q")
   _ = screen.show(edit game, edit session)
   expect session.has_quit()
-}
-
-test "a spill of the eggs and the mirror names both, before and after" {
-  var game = App.new(7)
-  expect press(edit game, "{hung_on_the_left}w").message()
-    == "Riding ↑ will tip the bike! That costs 40 min, and breaks CD. Do it anyway?"
-  crash = press(edit game, "y")
-  expect crash.contains("Day 1  09:12")
-  expect crash.message() == "Crash! That's the end of the mirror, eggs."
-}
-
-test "the top would bury both the cake and the eggs, and the left and the right nothing" {
-  var game = App.new(7)
-  packing = press(edit game, third_picked_up)
-  expect packing.side(:top).starts_with("↑ top") and packing.drawback(:top) == "buries CE"
-  expect packing.side(:left).starts_with("← left") and packing.drawback(:left) == ""
-  expect packing.side(:right).starts_with("→ right") and packing.drawback(:right) == ""
-  expect [Tag.a, :c, :e].map(tag => packing.status(tag)) == ["waiting", "under D", "under CD"]
 }

@@ -1,8 +1,22 @@
-// Bridges, as a player sees them.
-import ./app { App }
-import ./grid { Spot }
-import ./helpers/city_seven { hung_on_the_left, second_picked_up }
-import ./helpers/screen { press }
+// The map and the list of moves: fog, bridges, and passages that a load doesn't fit.
+import ../app { App }
+import ../grid { Spot }
+import ../helpers/city_seven { hung_on_the_left, second_picked_up, sofa_aboard }
+import ../helpers/screen { press }
+
+test "riding maps more of the city" {
+  var game = App.new(1)
+  fog_at_first = press(edit game, "").count("░")
+  expect 0 < press(edit game, "dddd").count("░") < fog_at_first
+}
+
+test "a sofa is turned away from an alley, and can be lifted off and given up" {
+  var game = App.new(7)
+  expect press(edit game, "{sofa_aboard}dddds").contains("6 wide, and the gap is 3.")
+  expect press(edit game, "r\tx").contains("Leave the sofa (A) here, and lose the fare?")
+  _ = press(edit game, "ys")
+  expect game.day.spot == Spot { x: 11, y: 8 }
+}
 
 fn east_of_bike(game: App, squares: Int) -> Spot {
   Spot { ..game.day.spot, x: game.day.spot.x + squares }

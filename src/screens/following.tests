@@ -1,10 +1,10 @@
-// Times, following a job and riding there, as a player of city 7 sees them.
-import ./app { App }
-import ./helpers/city_seven {
+// Following a job with Tab, its drawn way, and riding there with g.
+import ../app { App }
+import ../helpers/city_seven {
   asked_to_give_up, hung_on_the_left, idle_morning, sofa_aboard, sofa_at_dusk, sofa_picked_up,
   sofa_route,
 }
-import ./helpers/screen { press }
+import ../helpers/screen { press }
 
 test "Tab follows each job by letter, and then none, and takes no time" {
   var game = App.new(7)
@@ -89,6 +89,16 @@ test "g rides on to the address only once that way is mapped" {
   expect delivered.clock() == "08:44" and delivered.message() == "Delivered the sofa for $32."
   expect delivered.title(:a) == "A fridge" and delivered.time(:a) == "10:04?"
   expect delivered.marked_rows() == ""
+}
+
+test "of two ways to a door that are as quick, g takes the one that makes the trip quicker" {
+  var game = App.new(79)
+  expect press(edit game, "wwwwwwddddddss{"\t".repeat(6)}").time(:f) == "09:16"
+  expect game.followed_way()?.moves.last() == :south
+  expect press(edit game, "g").clock() == "08:48" and game.day.heading == :south
+  delivered = press(edit game, "  g ")
+  expect delivered.clock() == "09:16"
+    and delivered.message().starts_with("Delivered the television")
 }
 
 test "g takes a lopsided load the long way around, with no warning" {
