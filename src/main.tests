@@ -51,6 +51,12 @@ test "--city chooses the city" {
   expect main() == 0 and Stdout.out.contains("City 7, day 1: $0")
 }
 
+test "a city that isn't a number, or is too large, is refused before the game starts" {
+  Env.arguments = ["--city", each("abc", "4294967296")]
+  expect main() == 2 and Log.lines.any(line => line.contains("--city"))
+  expect Stdout.out.is_empty()
+}
+
 test "what each day paid is printed on the way out" {
   run_as_written()
   Env.arguments = ["--city", "7"]

@@ -120,6 +120,12 @@ pub fn Screen.fare(self, tag: Tag) -> Text { copy @field(tag, :fare).trim_start(
 
 pub fn Screen.deadline(self, tag: Tag) -> Text { @field(tag, :deadline) }
 
+pub fn Screen.deadline_style(self, tag: Tag) -> Style {
+  run = @run_at(Field.deadline.column, board_top + Int(tag))
+  expect run.text.contains(@deadline(tag))
+  run.style
+}
+
 // When the board says that the job would be delivered.
 pub fn Screen.time(self, tag: Tag) -> Text { @field(tag, :time) }
 

@@ -1,4 +1,5 @@
 // What each job's row says: its fare, its deadline and its time.
+import extra/tui { Style }
 import ../app { App }
 import ../helpers/city_seven {
   idle_morning, second_picked_up, sofa_aboard, sofa_at_dusk, third_picked_up, three_high,
@@ -12,6 +13,16 @@ test "each of the morning's jobs has a fare and a deadline" {
   expect Tag.all.map(tag => "{screen.fare(tag)} {screen.deadline(tag)}") == [
     "$32 by 11:50", "$18 by 10:50", "$10 by 12:20", "$14 by 11:50", "$11 by 12:00", "$17 by 12:20",
   ]
+}
+
+test "a deadline turns yellow 30 minutes before it" {
+  var game = App.new(7)
+  before = press(edit game, "{sofa_aboard}{"r ".repeat(12)}d")
+  expect before.clock() == "10:18" and before.title(:b) == "B granny"
+  expect before.deadline(:b) == "by 10:50" and before.deadline_style(:b) == Style {}
+  after = press(edit game, "d")
+  expect after.clock() == "10:20" and after.deadline_style(:b) == Style { color: :yellow }
+  expect after.deadline(:a) == "by 11:50" and after.deadline_style(:a) == Style {}
 }
 
 test "each of the morning's jobs has a time" {

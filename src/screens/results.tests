@@ -1,6 +1,8 @@
 // The score, and the page of results at the end of a day.
 import ../app { App }
-import ../helpers/city_seven { sofa_aboard, sofa_delivered_late, sofa_route }
+import ../helpers/city_seven {
+  idle_day, sofa_aboard, sofa_delivered, sofa_delivered_late, sofa_route,
+}
 import ../helpers/courier
 import ../helpers/screen { press }
 import ../schedule
@@ -69,4 +71,20 @@ test "an Esc or an n that was meant for packing does nothing at the results" {
     expect press(edit game, key).lines == results.lines
     expect not game.has_quit and game.question is none
   }
+}
+
+test "the results have a word for a day with no fares, and for a poor one" {
+  var idle = App.new(7), poor = App.new(7)
+  expect press(edit idle, idle_day).contains("It was a nice day for a ride.")
+  results = press(edit poor, "{sofa_delivered}{"ad".repeat(49)}")
+  expect results.contains("The day's fares came to $32.")
+  expect results.contains("That nearly covers the petrol.")
+}
+
+test "at the results, a y that closes the help doesn't start the next day" {
+  var game = App.new(7)
+  results = press(edit game, idle_day)
+  expect press(edit game, "?").contains("Press Space to ride.")
+  expect press(edit game, "y").lines == results.lines
+  expect press(edit game, "y").contains("Day 2  08:00")
 }

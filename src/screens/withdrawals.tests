@@ -41,3 +41,13 @@ test "I'm told if the followed job is withdrawn in a spill, along with what brok
   expect screen.clock() == "11:12"
   expect screen.message() == "Crash! Broke mirror, eggs. Someone else has taken the granny."
 }
+
+test "a job that I'm not following isn't named if it's withdrawn while I lift cargo" {
+  var game = App.new(7)
+  expect press(edit game, "{sofa_aboard}{"r ".repeat(15)}").title(:b) == "B granny"
+  screen = press(edit game, "r")
+  expect screen.clock() == "10:52"
+    and screen.title(:b) == "B telly"
+    and not screen.contains("granny")
+  expect screen.message() == `A, sofa: "You've got room for one sofa, surely?"`
+}
