@@ -16,13 +16,11 @@ pub type Command = arrow(Direction) | go | act | lift | skip | leave | yes | no 
 
 pub type Question = tip(Direction) | give_up | quit
 
-// What the last command did, where the rest of the screen doesn't make that plain. `missed` is the
-// followed job, if it was withdrawn in the meantime.
+// What the last command did, where the rest of the screen doesn't make that plain.
 pub type Notice =
   | blocked(Obstacle)
-  | delivered(Delivery, lifted: Size, missed: Job?)
-  | spilled(broken: List<Job>, missed: Job?)
-  | withdrawn(Job)
+  | delivered(Delivery, lifted: Size)
+  | spilled(broken: List<Job>)
   | nothing_here
   | nothing_to_lift
   | following_nothing
@@ -39,6 +37,8 @@ pub type App {
   pub readonly past_earnings: List<Int> = [],
   pub readonly question: Question? = none,
   pub readonly notice: Notice? = none,
+  // A waiting job that someone else took during the last command, if the rider is to be told.
+  pub readonly withdrawn: Job? = none,
   pub readonly shows_help: Bool = false,
   pub readonly has_quit: Bool = false,
   // The job whose way is shown, which is always an open one.
@@ -111,15 +111,6 @@ spec fn is_open(today: Day, job: Job) -> Bool {
   today.offers.has(job)
     or today.ground.any(loose => loose.job == job)
     or today.load.items.any(item => item.job == job)
-}
-
-// Whether the notice says that someone else has taken the job.
-spec fn tells_of(notice: Notice?, job: Job) -> Bool {
-  match notice {
-    some(:withdrawn(named)) => named == job
-    some(:delivered(_, _, missed)) | some(:spilled(_, missed)) => missed == job
-    else => false
-  }
 }
 
 pub fn App.handle(edit self, command: Command) {
@@ -229,7 +220,7 @@ pub fn App.handle(edit self, command: Command) {
       and (old @day).offers.has(job)
       and (old self).phase() is not :evening {
     is_open(@day, job)
-      or (tells_of(@notice, job) and @question is none and (old @shows_help or not @shows_help))
+      or (@withdrawn == job and @question is none and (old @shows_help or not @shows_help))
   }
 
   // Following a job takes no time.
@@ -250,6 +241,7 @@ pub fn App.handle(edit self, command: Command) {
       ..old self,
       question: @question,
       notice: none,
+      withdrawn: none,
       shows_help: @shows_help,
       has_quit: @has_quit,
     })
@@ -262,16 +254,30 @@ pub fn App.handle(edit self, command: Command) {
     match command {
       :yes => @past_earnings.size == old @past_earnings.size + 1
       :help | :quit => true
-      else => identical(self, App { ..old self, notice: none })
+      else => identical(self, App { ..old self, notice: none, withdrawn: none })
     }
   }
 
   // While packing, g doesn't even clear a notice.
   if command is :go and @phase() is :packing and @question is none and not @shows_help { return }
 
-  question = @question.take()
   @notice = none
-  if question is some(asked) {
+  @withdrawn = none
+
+  // The followed job is watched from here, so that no command has to look out for it.
+  awaited = @awaited_job()
+  @carry_out(command)
+  if awaited is some(job) and not @day.open_jobs().has(job) { @withdrawn = job }
+}
+
+// The followed job, if it's waiting to be picked up today.
+fn App.awaited_job(self) -> Job? {
+  job = try @followed
+  if @day.offers.has(job) and @phase() is not :evening { job } else { none }
+}
+
+fn App.carry_out(edit self, command: Command) {
+  if @question.take() is some(asked) {
     if command is :yes { return @agree_to(asked) }
 
     // Anything else is a no, but a rider who's been warned can just steer another way.
@@ -293,11 +299,7 @@ pub fn App.handle(edit self, command: Command) {
 
 fn App.agree_to(edit self, question: Question) {
   match question {
-    :tip(direction) => {
-      waiting = @day.offers
-      broken = @day.tip_over(direction)
-      @notice = :spilled(broken, @missed_from(waiting))
-    }
+    :tip(direction) => @notice = :spilled(@day.tip_over(direction))
     :give_up => @leave_loose()
     :quit => {
       @has_quit = true
@@ -346,21 +348,15 @@ fn App.handle_evening(edit self, command: Command) {
   }
 }
 
-// The followed job, if it was one of those that were `waiting`, and has been withdrawn since.
-fn App.missed_from(self, waiting: [Job]) -> Job? {
-  job = try @followed
-  if waiting.has(job) and not @day.offers.has(job) { job } else { none }
-}
-
 fn App.ride(edit self, direction: Direction) {
-  waiting = @day.offers
+  lost_before = @day.lost.size
   match @day.ride(direction) {
     :blocked(obstacle) => @notice = :blocked(obstacle)
     :tips => @question = :tip(direction)
     :clear => {
-      // Of several offers that lapse at once, the followed one is the one to name.
-      named = @missed_from(waiting) else waiting.first_where(job => not @day.offers.has(job))
-      if named is some(job) { @notice = :withdrawn(job) }
+      // Only a move names a job that isn't followed. If the followed one has gone too, `handle`
+      // names that instead.
+      if @day.lost.get(lost_before) is some(job) { @withdrawn = job }
       @fill_board()
     }
   }
@@ -386,6 +382,7 @@ spec fn only_rode(before: App, after: App) -> Bool {
     ..before,
     day: after.day,
     notice: after.notice,
+    withdrawn: after.withdrawn,
     followed: after.followed,
     rng: after.rng,
   })
@@ -400,17 +397,12 @@ spec fn only_rode(before: App, after: App) -> Bool {
 // **The same ride.** Each move is made just as an arrow makes it.
 fn App.ride_along(edit self, moves: [Direction]) {
   claim only_rode(old self, self)
-  claim if old @followed is some(job) and (old @day).offers.has(job) {
-    is_open(@day, job) or tells_of(@notice, job)
-  }
-
   claim if @followed is not none and @phase() is not :evening {
     @day.clock == old @day.clock + ways.riding_time(@day.city, bike_in(old @day), moves)
   }
 
   for done, move in moves {
     invariant only_rode(old self, self) and @followed == old @followed
-    invariant if @followed is some(job) and (old @day).offers.has(job) { is_open(@day, job) }
     invariant @day.clock + ways.riding_time(@day.city, bike_in(@day), moves[done..])
       == old @day.clock + ways.riding_time(@day.city, bike_in(old @day), moves)
 
@@ -428,9 +420,8 @@ fn App.follow_next(edit self) {
 
 fn App.use_door(edit self) {
   if @day.wanted_here() is not none {
-    waiting = @day.offers
     delivery = @day.deliver()
-    @notice = :delivered(delivery, @day.ground.size, @missed_from(waiting))
+    @notice = :delivered(delivery, @day.ground.size)
     @fill_board()
   } else if @day.offer_here() is not none {
     @day.pick_up()
@@ -445,9 +436,7 @@ fn App.lift(edit self) {
     return
   }
 
-  waiting = @day.offers
   @day.lift_newest()
-  if @missed_from(waiting) is some(job) { @notice = :withdrawn(job) }
   @chosen_side = none
   @fill_board()
 }

@@ -79,7 +79,7 @@ test "a rider is told when an offer lapses" {
   offer = Job { ..job_for(:a, :eggs), due: schedule.opening + 1 }
   game.day.post(offer)
   game.handle(:arrow(:east))
-  expect game.notice == :withdrawn(offer)
+  expect game.withdrawn == offer and game.notice is none
 }
 
 test "looking at a job and leaving it costs nothing" {
@@ -310,12 +310,12 @@ fn game_after_going_for(due: Int) -> App {
 test "g rides on when another job is withdrawn, and then says so" {
   game = game_after_going_for(schedule.opening + 8)
   expect game.day.spot.x == 4 and game.followed?.tag == :b
-  expect game.notice is some(:withdrawn(job)) and job.tag == :a
+  expect game.withdrawn?.tag == :a and game.notice is none
 }
 
 test "if the followed job is withdrawn along with another, it's the one that's named" {
   game = game_after_going_for(schedule.opening)
-  expect game.day.spot.x == 1 and game.notice is some(:withdrawn(job)) and job.tag == :b
+  expect game.day.spot.x == 1 and game.withdrawn?.tag == :b and game.notice is none
 }
 
 // A morning with that day's map, square and waiting jobs, but in another city and with a gas bottle

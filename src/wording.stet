@@ -3,7 +3,7 @@ import extra/tui { Style }
 import ./app { App, Notice, Question }
 import ./board_view
 import ./choices_view
-import ./day { Day }
+import ./day { Day, Delivery }
 import ./handling { Obstacle }
 import ./job { Cargo, Job }
 import ./palette
@@ -30,7 +30,7 @@ table request(cargo: Cargo) -> Str {
 pub fn message(game: App) -> (Text, Style) {
   today = game.day
   if game.question is some(question) { return (question_text(question, today), palette.alarm) }
-  if game.notice is some(notice) { return notice_text(notice, game.shown_load()) }
+  if news_text(game.notice, game.withdrawn, game.shown_load()) is some(news) { return news }
   match game.phase() {
     :riding => (doorstep_text(today) else closing_text(today), palette.strong)
     :packing => (packing_text(today), palette.strong)
@@ -40,9 +40,10 @@ pub fn message(game: App) -> (Text, Style) {
 
 pub fn keys(game: App) -> Text {
   if game.question is not none { return "y yes   n no" }
+  has_news = game.notice is not none or game.withdrawn is not none
   match game.phase() {
-    // A notice has taken the line above, and mustn't hide what Space would cost.
-    :riding if game.notice is not none and doorstep_text(game.day) is some(text) => text
+    // News has taken the line above, and mustn't hide what Space would cost.
+    :riding if has_news and doorstep_text(game.day) is some(text) => text
     :riding => "arrows ride  Space pick up/deliver  Tab follow  g go  r repack  ? help  q quit"
     :packing => "←↑→ choose   Space strap   Tab next item   ↓ lift one off   x leave it   ? help"
     :evening => "y ride again tomorrow   q quit"
@@ -64,44 +65,23 @@ fn question_text(question: Question, today: Day) -> Text {
   }
 }
 
-fn notice_text(notice: Notice, load: Pile) -> (Text, Style) {
+// What the last command did, and then which job was withdrawn in the meantime.
+fn news_text(notice: Notice?, withdrawn: Job?, load: Pile) -> (Text, Style)? {
+  job = withdrawn else return notice_text(try notice, load, is_terse: false)
+  taken = "Someone else has taken the {job.cargo.title}."
+  first = notice else return (taken, palette.caution)
+  (text, style) = notice_text(first, load, is_terse: true)
+
+  // The line is no longer all good news.
+  ("{text} {taken}", if style == palette.good { palette.caution } else { style })
+}
+
+// A notice that shares its line has to be terse, and so uses the board's short names.
+fn notice_text(notice: Notice, load: Pile, is_terse: Bool) -> (Text, Style) {
   match notice {
     :blocked(obstacle) => (obstacle_text(obstacle, load), palette.caution)
-    :delivered(delivery, lifted, none) => {
-      late = if delivery.time > delivery.job.due { " late" } else { "" }
-      digging = if lifted == 0 {
-        ""
-      } else {
-        " Digging took {lifted * schedule.per_item_lifted} min. Now reload."
-      }
-
-      (
-        "Delivered the {delivery.job.cargo.title}{late} for ${delivery.paid}.{digging}",
-        palette.good,
-      )
-    }
-    :spilled(broken, none) => {
-      damage = if broken.is_empty() {
-        "Nothing broke"
-      } else {
-        "That's the end of the {broken.map(each => each.cargo.title).join(", ")}"
-      }
-
-      ("Crash! {damage}.", palette.bad)
-    }
-    // These two share the line with a withdrawal, so they're terse and use the board's short names.
-    :delivered(delivery, lifted, some(missed)) => {
-      terms = if delivery.time > delivery.job.due { "late," } else { "for" }
-      minutes = lifted * schedule.per_item_lifted
-      done = "Delivered {delivery.job.cargo.name} {terms} ${delivery.paid}, dug {minutes} min."
-      ("{done} {withdrawal_text(missed)}", palette.caution)
-    }
-    :spilled(broken, some(missed)) => {
-      names = broken.map(each => each.cargo.name).join(", ")
-      damage = if broken.is_empty() { "Nothing broke" } else { "Broke {names}" }
-      ("Crash! {damage}. {withdrawal_text(missed)}", palette.bad)
-    }
-    :withdrawn(job) => (withdrawal_text(job), palette.caution)
+    :delivered(delivery, lifted) => (delivery_text(delivery, lifted, is_terse), palette.good)
+    :spilled(broken) => ("Crash! {damage_text(broken, is_terse)}.", palette.bad)
     :nothing_here => ("Nobody here needs you. Pick up at a +, and deliver at a ⌂.", palette.plain)
     :nothing_to_lift => ("There's nothing on the bike.", palette.plain)
     :following_nothing => ("You're following nothing. Tab follows a job.", palette.plain)
@@ -112,7 +92,23 @@ fn notice_text(notice: Notice, load: Pile) -> (Text, Style) {
   }
 }
 
-fn withdrawal_text(job: Job) -> Text { "Someone else has taken the {job.cargo.title}." }
+fn delivery_text(delivery: Delivery, lifted: Size, is_terse: Bool) -> Text {
+  (cargo, paid) = (delivery.job.cargo, delivery.paid)
+  is_late = delivery.time > delivery.job.due
+  minutes = lifted * schedule.per_item_lifted
+  if is_terse {
+    return "Delivered {cargo.name} {if is_late { "late," } else { "for" }} ${paid}, dug {minutes} min."
+  }
+
+  digging = if lifted == 0 { "" } else { " Digging took {minutes} min. Now reload." }
+  "Delivered the {cargo.title}{if is_late { " late" } else { "" }} for ${paid}.{digging}"
+}
+
+fn damage_text(broken: [Job], is_terse: Bool) -> Text {
+  if broken.is_empty() { return "Nothing broke" }
+  names = broken.map(job => if is_terse { job.cargo.name } else { job.cargo.title }).join(", ")
+  if is_terse { "Broke {names}" } else { "That's the end of the {names}" }
+}
 
 fn obstacle_text(obstacle: Obstacle, load: Pile) -> Text {
   match obstacle {

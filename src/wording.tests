@@ -1,4 +1,3 @@
-import ./day { Delivery }
 import ./helpers/sketch { day_with, job_for }
 
 test "the warning says what a spill would cost" {
@@ -28,21 +27,34 @@ test "a customer says whether the cargo is fragile" {
   expect packing_text(today).contains(", fragile:") == cargo.is_fragile
 }
 
+fn beside_withdrawal(notice: Notice, missed: Job) -> (Text, Style) {
+  news_text(notice, missed, Pile.new()) else panic("there's news")
+}
+
 test "a withdrawal fits on the line with the longest delivery, and with the worst spill" {
   missed = job_for(:f, each(Cargo.all))
   job = job_for(:a, each(Cargo.all))
   delivery = Delivery { job, time: job.due + each(0, 1), paid: 40 }
   fragile = Cargo.all.filter(cargo => cargo.is_fragile).map(cargo => job_for(:a, cargo))
-  for notice in [Notice.delivered(delivery, 5, missed), :spilled(fragile, missed)] {
-    expect tui.display_width(notice_text(notice, Pile.new()).0) <= 80
+  for notice in [Notice.delivered(delivery, 5), :spilled(fragile)] {
+    expect tui.display_width(beside_withdrawal(notice, missed).0) <= 80
   }
 }
 
 test "beside a withdrawal, the message still says that a delivery was late, or that nothing broke" {
   (job, missed) = (job_for(:a, :telly), job_for(:b, :palm))
   late = Delivery { job, time: job.due + 1, paid: 5 }
-  expect notice_text(:delivered(late, 1, missed), Pile.new()).0
+  expect beside_withdrawal(:delivered(late, 1), missed).0
     == "Delivered telly late, $5, dug 10 min. Someone else has taken the potted palm."
-  expect notice_text(:spilled([], missed), Pile.new()).0
+  expect beside_withdrawal(:spilled([]), missed).0
     == "Crash! Nothing broke. Someone else has taken the potted palm."
+}
+
+test "a withdrawal is yellow, alone or beside a delivery, and a spill beside it stays red" {
+  (job, missed) = (job_for(:a, :telly), job_for(:b, :palm))
+  delivery = Delivery { job, time: job.due, paid: 10 }
+  expect news_text(:delivered(delivery, 1), none, Pile.new())?.1 == palette.good
+  expect news_text(none, missed, Pile.new())?.1 == palette.caution
+  expect beside_withdrawal(:delivered(delivery, 1), missed).1 == palette.caution
+  expect beside_withdrawal(:spilled([]), missed).1 == palette.bad
 }

@@ -113,7 +113,7 @@ pub fn work_all_day(edit game: App, capacity: Int) {
       }
     } else {
       visit_nearest_door(edit game, capacity, declined)
-      if game.notice is some(:delivered(_, _, _)) { declined.clear() }
+      if game.notice is some(:delivered(_, _)) { declined.clear() }
     }
   }
 }
