@@ -12,7 +12,8 @@ import ./schedule
 import ./streets
 import ./ways { Way }
 
-pub type Command = arrow(Direction) | go | act | lift | skip | leave | yes | no | help | quit
+// `next_job` follows the next job or, while packing, turns to the next job's cargo on the ground.
+pub type Command = arrow(Direction) | go | act | lift | next_job | leave | yes | no | help | quit
 
 pub type Question = tip(Direction) | give_up | quit
 
@@ -224,8 +225,9 @@ pub fn App.handle(edit self, command: Command) {
   }
 
   // Following a job takes no time.
-  claim if command is :skip and is_free_in(old self, :riding) { identical(@day, old @day) }
+  claim if command is :next_job and is_free_in(old self, :riding) { identical(@day, old @day) }
 
+  // The question about giving up a job comes up only when the rider tries to leave its cargo.
   claim if @question is some(:give_up) { command is :leave | :no }
 
   // **Quitting.** At any time of day, it takes a yes to the question, and that's enough.
@@ -258,7 +260,8 @@ pub fn App.handle(edit self, command: Command) {
     }
   }
 
-  // While packing, g doesn't even clear a notice.
+  // g does nothing while packing, so it's treated as a key that the game doesn't use. It mustn't
+  // wipe out the news of a delivery, a spill or a withdrawal.
   if command is :go and @phase() is :packing and @question is none and not @shows_help { return }
 
   @notice = none
@@ -316,7 +319,7 @@ fn App.handle_riding(edit self, command: Command) {
     :go => @go()
     :act => @use_door()
     :lift => @lift()
-    :skip => @follow_next()
+    :next_job => @follow_next()
     :leave | :yes | :no | :help | :quit => {}
   }
 }
@@ -328,7 +331,7 @@ fn App.handle_packing(edit self, command: Command) {
     :arrow(:east) => @chosen_side = :right
     :act => @strap()
     :lift | :arrow(:south) => @lift()
-    :skip => {
+    :next_job => {
       @day.skip_loose()
       @chosen_side = none
     }

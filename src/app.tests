@@ -56,7 +56,7 @@ test "while packing, down lifts another item off, and Tab puts the next one firs
   var game = game_with([".."], [(:rice, :top), (:eggs, :top)])
   game.play([:lift, :arrow(:south)])
   expect cargo_on_ground(game) == [:rice, :eggs]
-  game.handle(:skip)
+  game.handle(:next_job)
   expect cargo_on_ground(game) == [:eggs, :rice]
 }
 
@@ -64,7 +64,7 @@ test "a side is chosen for one item only, and the next is offered the side that 
   var game = game_with([".."], [(:rice, :top), (:gas, :top), (:eggs, :top)])
   game.play([:lift, :lift, :arrow(:west)])
   expect game.shown_load().lean() == -9 and game.day.load.lean() == 0
-  game.handle(each(Command.act, :lift, :skip, :leave, :no))
+  game.handle(each(Command.act, :lift, :next_job, :leave, :no))
   expect game.side() == :top and game.question is none
 }
 
@@ -290,11 +290,11 @@ test "the results count every job, and cargo that's on the ground as well as on 
 test "Tab passes over letters that no open job has, and is a no at a question" {
   var game = game_with([".."], [(:eggs, :top)])
   game.day.post(job_for(:d, :hens))
-  game.play([:skip, :quit, :skip])
+  game.play([:next_job, :quit, :next_job])
   expect game.followed?.tag == :a and game.question is none
-  game.handle(:skip)
+  game.handle(:next_job)
   expect game.followed?.tag == :d
-  game.handle(:skip)
+  game.handle(:next_job)
   expect game.followed is none
 }
 
@@ -303,7 +303,7 @@ fn game_after_going_for(due: Int) -> App {
   var game = game_with(["....."], [])
   game.day.post(Job { ..job_for(:a, :eggs, from: 1, to: 2), due: schedule.opening })
   game.day.post(Job { ..job_for(:b, :hens, from: 4, to: 3), due })
-  game.play([:skip, :skip, :go])
+  game.play([:next_job, :next_job, :go])
   game
 }
 
@@ -348,8 +348,8 @@ test "what's under the fog changes no time, no drawn way and no ride" (
 
   var real = game_in(known.city, known, side), twin = game_in(other, known, side)
   for _ in Tag.all {
-    real.handle(:skip)
-    twin.handle(:skip)
+    real.handle(:next_job)
+    twin.handle(:next_job)
 
     // The heading is left out, for its share of the roads that are mapped.
     expect screen_of(real).below_heading() == screen_of(twin).below_heading()

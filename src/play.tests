@@ -202,7 +202,7 @@ fn check_digging(game: App) {
 
 // Whatever the rider presses first, if Space would then deliver, the screen has to quote for it.
 fn check_digging_after_any_key(game: App) {
-  others = [Command.go, :act, :lift, :skip, :leave, :yes, :no, :help, :quit]
+  others = [Command.go, :act, :lift, :next_job, :leave, :yes, :no, :help, :quit]
   for command in Direction.all.map(direction => Command.arrow(direction)) + others {
     var pressed = copy game
     pressed.handle(command)

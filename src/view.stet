@@ -98,7 +98,7 @@ fn command_for(key: Key) -> Command? {
     :enter | :char(' ') => :act
     :char('g') => :go
     :char('r') => :lift
-    :tab => :skip
+    :tab => :next_job
     :char('x') => :leave
     :char('y') => :yes
     :escape | :char('n') => :no

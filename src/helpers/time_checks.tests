@@ -31,9 +31,9 @@ pub fn check_times(game: App) {
 
 // Follows each job in turn, and tries g on a copy. The game has to be waiting for a move.
 pub fn check_rides(take game: App) {
-  while game.followed is not none { game.handle(:skip) }
+  while game.followed is not none { game.handle(:next_job) }
   for job in game.day.open_jobs() {
-    game.handle(:skip)
+    game.handle(:next_job)
     expect game.followed == job
     check_ride(game, job)
   }
