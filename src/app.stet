@@ -12,6 +12,8 @@ import ./schedule
 import ./streets
 import ./ways { Way }
 
+part proofs/app
+
 // `next_job` follows the next job or, while packing, turns to the next job's cargo on the ground.
 pub type Command = arrow(Direction) | go | act | lift | next_job | leave | yes | no | help | quit
 
@@ -99,166 +101,54 @@ spec fn follows_job_off_canal(game: App) -> Bool {
   game.followed is some(job) and outlook.has_doors_off_canal(game.day.city, job)
 }
 
-spec fn can_steer(game: App) -> Bool {
-  game.phase() is :riding and not game.shows_help and game.question is none | some(:tip(_))
-}
-
-// Whether the game is in that phase, with no page or question to take the next key.
-spec fn is_free_in(game: App, phase: Phase) -> Bool {
-  game.phase() == phase and not game.shows_help and game.question is none
-}
-
 spec fn is_open(today: Day, job: Job) -> Bool {
   today.offers.has(job)
     or today.ground.any(loose => loose.job == job)
     or today.load.items.any(item => item.job == job)
 }
 
+// What each of these claims says is in src/proofs/app.stet.
 pub fn App.handle(edit self, command: Command) {
-  // **No surprise spills.** The bike tips only at a yes to a warning, and a warning only lasts
-  // until the next command.
-  claim if @day.spills > old @day.spills {
-    command is :yes and old @question is some(:tip(direction)) and @day.heading == direction
-  }
+  // **No surprise spills**
+  claim tips_only_at_a_yes(old self, command, self)
+  claim warns_only_of_this_move(command, self)
+  claim nothing_covers_a_warning(self)
 
-  claim if @question is some(:tip(direction)) {
-    command == :arrow(direction) and @day.verdict(direction) is :tips
-  }
+  // Riding: **Fit**, **Corners** and **Bridges**
+  claim arrow_obeys_the_verdict(old self, command, self)
+  claim arrow_takes_its_time(old self, command, self)
+  claim moves_only_by_arrow_or_g(old self, command, self)
 
-  // No page covers the warning.
-  claim if @question is some(:tip(_)) { @phase() is :riding and not @shows_help }
+  // Following a job, and **The same ride** with g
+  claim following_takes_no_time(old self, command, self)
+  claim g_rides_just_a_mapped_way(old self, command, self)
+  claim g_only_rides(old self, command, self)
 
-  // **Fit** and **Corners.** On the road, an arrow does just what the verdict says. Nothing else
-  // but g moves the bike, until the next day.
-  claim if command is :arrow(direction) and can_steer(old self) {
-    match (old @day).verdict(direction) {
-      :clear => @day.spot == (old @day).spot.next(direction) and @day.heading == direction
-      :tips => identical(@day, old @day) and @question == :tip(direction)
-      :blocked(_) => identical(@day, old @day) and @question is none
-    }
-  }
+  // Packing: **Fit** and **Digging**
+  claim picks_up_just_at_the_door(old self, command, self)
+  claim straps_on_just_what_fits(old self, command, self)
+  claim lifts_one_item(old self, command, self)
 
-  claim if @day.spot != old @day.spot and @past_earnings == old @past_earnings {
-    (command is :arrow(_) and can_steer(old self))
-      or (command is :go and is_free_in(old self, :riding))
-  }
+  // **Fares**
+  claim keeps_what_was_paid(old self, command, self)
+  claim delivers_just_at_the_address(old self, command, self)
 
-  // **Fares.** What's been paid stays paid, and a day's total goes on record as the next begins.
-  claim if @past_earnings != old @past_earnings {
-    command is :yes
-      and (old self).phase() is :evening
-      and @past_earnings == old @past_earnings + [(old @day).earnings()]
-      and @day.deliveries.is_empty()
-  } else if @day.deliveries != old @day.deliveries {
-    command is :act
-      and @day.deliveries.last() is some(delivery)
-      and @day.deliveries == old @day.deliveries + [delivery]
-      and delivery.job.to == old @day.spot
-  }
+  // Losing cargo
+  claim loses_cargo_only_at_a_yes(old self, command, self)
+  claim asks_to_give_up_only_on_leaving(command, self)
 
-  // Cargo that's been brought to its address is always taken, however late.
-  claim if command is :act and is_free_in(old self, :riding) {
-    (@day.deliveries.size == old @day.deliveries.size + 1)
-      == (old @day).load.items.any(item => item.job.to == old @day.spot)
-  }
+  // **No silent withdrawals**
+  claim tells_of_a_withdrawal(old self, self)
 
-  // A waiting job can always be picked up, and strapped to the chosen side if it fits there.
-  claim if command is :act
-      and is_free_in(old self, :riding)
-      and @day.deliveries == old @day.deliveries {
-    (@day.ground.size == 1) == (old @day).offers.any(offer => offer.from == old @day.spot)
-  }
+  // **Quitting**
+  claim quits_just_at_a_yes(old self, command, self)
+  claim only_q_asks_to_quit(old self, command, self)
+  claim help_never_covers_quitting(self)
+  claim any_command_answers_quitting(old self, self)
+  claim asking_to_quit_changes_nothing(old self, command, self)
 
-  claim if command is :act and is_free_in(old self, :packing) {
-    if handling.fits((old self).shown_load(), @day.city.at(@day.spot)) {
-      @day.load == (old self).shown_load()
-    } else {
-      identical(@day, old @day)
-    }
-  }
-
-  // **Digging.** Repacking lifts one item at a time, and charges for just that one.
-  claim if command is :lift and @day != old @day {
-    @day.load.items.size == (old @day).load.items.size - 1 and @day.clock == old @day.clock + 10
-  }
-
-  // No cargo is lost without a yes to a question about it, and then only what that question named.
-  // Otherwise an offer can only lapse.
-  claim match old @question {
-    some(:give_up) if command is :yes => every job in @day.lost {
-      (old @day).lost.has(job) or job == (old @day).ground[0].job
-    }
-    some(:tip(_)) if command is :yes => day.only_breaks(old @day, @day)
-    // An offer can be both phoned in and withdrawn during one long ride.
-    none if command is :go and is_free_in(old self, :riding) => only_rode(old self, self)
-    else => day.only_lapses(old @day, @day)
-  }
-
-  // **Bridges.** An arrow takes 8 more minutes just when it rides onto one.
-  claim if command is :arrow(direction)
-      and can_steer(old self)
-      and (old @day).verdict(direction) is :clear {
-    @day.clock == old @day.clock + ways.move_time(@day.city, bike_in(old @day), direction)
-  }
-
-  // g rides just when the drawn way is mapped, and then takes what its moves cost in the real city,
-  // unless the job or the day ends first. With no door in the canal's column, that's the time that
-  // was worked out for it. At any other time it leaves the day alone.
-  claim if command is :go {
-    if is_free_in(old self, :riding) and (old self).followed_way() is some(way) and way.is_mapped {
-      if @followed is not none and @phase() is not :evening {
-        @day.clock == old @day.clock + ways.riding_time(@day.city, bike_in(old @day), way.moves)
-          and (@day.clock == old @day.clock + way.minutes or not follows_job_off_canal(old self))
-      }
-    } else {
-      identical(@day, old @day) and @followed == old @followed
-    }
-  }
-
-  // **No silent withdrawals.** Whatever the command, a waiting job that's followed stays open or
-  // the rider is told, and no page or question comes up to hide that.
-  claim if old @followed is some(job)
-      and (old @day).offers.has(job)
-      and (old self).phase() is not :evening {
-    is_open(@day, job)
-      or (@withdrawn == job and @question is none and (old @shows_help or not @shows_help))
-  }
-
-  // Following a job takes no time.
-  claim if command is :next_job and is_free_in(old self, :riding) { identical(@day, old @day) }
-
-  // The question about giving up a job comes up only when the rider tries to leave its cargo.
-  claim if @question is some(:give_up) { command is :leave | :no }
-
-  // **Quitting.** At any time of day, it takes a yes to the question, and that's enough.
-  claim @has_quit == (old @has_quit or (command is :yes and old @question is some(:quit)))
-
-  // Only the quit command asks, the help never covers the question, and any command answers it.
-  claim (@question is some(:quit)) == (command is :quit and old @question is none)
-  claim if @question is some(:quit) { not @shows_help }
-
-  // Neither asking nor answering touches the map, the fares or the day.
-  claim if command is :quit or old @question is some(:quit) {
-    identical(self, App {
-      ..old self,
-      question: @question,
-      notice: none,
-      withdrawn: none,
-      shows_help: @shows_help,
-      has_quit: @has_quit,
-    })
-  }
-
-  claim if old @question is some(:quit) { @question is none and @shows_help == old @shows_help }
-
-  // At the results, a yes starts the next day, and commands for riding or packing do nothing.
-  claim if is_free_in(old self, :evening) {
-    match command {
-      :yes => @past_earnings.size == old @past_earnings.size + 1
-      :help | :quit => true
-      else => identical(self, App { ..old self, notice: none, withdrawn: none })
-    }
-  }
+  // The results
+  claim only_a_yes_leaves_the_results(old self, command, self)
 
   // g does nothing while packing, so it's treated as a key that the game doesn't use. It mustn't
   // wipe out the news of a delivery, a spill or a withdrawal.
@@ -394,7 +284,12 @@ spec fn only_rode(before: App, after: App) -> Bool {
     and after.day.ground == before.day.ground
     and after.day.deliveries == before.day.deliveries
     and after.day.spills == before.day.spills
-    and every job in after.day.lost { before.day.lost.has(job) or job.due < after.day.clock }
+    and loses_only_overdue(before.day, after.day)
+}
+
+// This allows for an offer that's both phoned in and withdrawn during one long ride.
+spec fn loses_only_overdue(before: Day, after: Day) -> Bool {
+  every job in after.lost { before.lost.has(job) or job.due < after.clock }
 }
 
 // **The same ride.** Each move is made just as an arrow makes it.
