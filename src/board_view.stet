@@ -3,7 +3,7 @@ import extra/tui { Frame, Style }
 import ./day { Day }
 import ./job { Job, Tag }
 import ./map_view
-import ./outlook { Forecast, Outlook }
+import ./outlook { Estimate, Forecast, Outlook }
 import ./palette
 import ./pile { Pile }
 import ./schedule
@@ -39,7 +39,8 @@ pub fn draw(today: Day, load: Pile, followed: Job? = none) -> Frame {
 
     frame.put(9, row, "↔{cargo.width} ∩{cargo.height} {kilograms}kg", palette.plain)
     forecast = prospects.forecast(job)
-    fare = if forecast is some(:at(_, _, false)) { 0 } else { job.fare_at(today.clock) }
+    goes_unpaid = forecast is some(:at(estimate)) and not estimate.can_pay
+    fare = if goes_unpaid { 0 } else { job.fare_at(today.clock) }
     frame.put(20, row, "${fare}".pad_start(3), palette.strong)
     (deadline, deadline_style) = deadline_for(job, today.clock)
     frame.put(24, row, deadline, deadline_style)
@@ -69,7 +70,7 @@ fn deadline_for(job: Job, now: Int) -> (Text, Style) {
 }
 
 fn time_for(job: Job, forecast: Forecast) -> (Text, Style) {
-  :at(minute, is_sure, _) = forecast else return ("no way", palette.bad)
+  :at(Estimate { minute, is_sure, .. }) = forecast else return ("no way", palette.bad)
   (
     "{schedule.time_text(minute)}{if is_sure { "" } else { "?" }}",
     if minute > job.due { palette.alarm } else { palette.strong },

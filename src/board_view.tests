@@ -23,8 +23,10 @@ test "a job isn't shown as late on the minute that it's due" {
 
 test "a time is red and reversed only once it's after the deadline" {
   job = job_for(:a, :eggs)
-  expect time_for(job, :at(job.due, true, true)) == ("12:00", palette.strong)
-  expect time_for(job, :at(job.due + 1, false, true)) == ("12:01?", palette.alarm)
+  expect time_for(job, :at(Estimate { minute: job.due, is_sure: true, can_pay: true }))
+    == ("12:00", palette.strong)
+  expect time_for(job, :at(Estimate { minute: job.due + 1, is_sure: false, can_pay: true }))
+    == ("12:01?", palette.alarm)
 }
 
 test "every cargo's name fits its column" {

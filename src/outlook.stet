@@ -11,7 +11,9 @@ import ./ways { Pose, Way, leads, riding_time }
 
 // When a job would be delivered if the rider went for it now. It can't pay if it would be withdrawn
 // first, or the day would end.
-pub type Forecast = at(minute: Int, is_sure: Bool, can_pay: Bool) | no_way
+pub data Estimate { minute: Int, is_sure: Bool, can_pay: Bool }
+
+pub type Forecast = at(Estimate) | no_way
 
 // **No peeking.** This has the best city that the chart allows, and not the real one.
 pub type Outlook {
@@ -56,27 +58,52 @@ pub fn Outlook.way_for(self, job: Job) -> Way? {
   }
 
   if not @covers(job) { return none }
-  if not @load.jobs().has(job) and @trip_for(job) is some(trip) { return trip.there }
-  ways.quickest(@hoped, @chart, @load, @bike, @next_door(job))
+  if @load.jobs().has(job) { return @quickest_to(job.to) }
+  if @trip_for(job) is some(trip) { return trip.there }
+
+  // A waiting job has no trip if there's no way on from its door. Its row then says "no way", but
+  // the rider may still be able to ride to the door, and that takes a search of its own.
+  @quickest_to(job.from)
+}
+
+fn Outlook.quickest_to(self, door: Spot) -> Way? {
+  ways.quickest(@hoped, @chart, @load, @bike, door)
 }
 
 pub fn Outlook.forecast(self, job: Job) -> Forecast? {
   claim (result is none) == not @covers(job)
 
   if not @covers(job) { return none }
-  if @load.jobs().find(job) is some(index) {
-    way = @way_for(job) else return :no_way
-    arrival = @clock + way.minutes
-    digging = schedule.per_item_lifted * @load.burying(index).size
-    return :at(arrival + digging, way.is_mapped, arrival < schedule.closing)
+  estimate = match @load.jobs().find(job) {
+    some(index) => @estimate_aboard(job, index)
+    none => @estimate_waiting(job)
   }
 
-  trip = @trip_for(job) else return :no_way
+  if estimate is some(known) { :at(known) } else { :no_way }
+}
 
-  // There's no knowing how the rider would pack it along with other cargo.
-  is_sure = trip.there.is_mapped and trip.onward.is_mapped and @load.items.is_empty()
+// The way to its address, plus the digging. `index` is the job's position in the load.
+fn Outlook.estimate_aboard(self, job: Job, index: Size) -> Estimate? {
+  way = try @way_for(job)
+  arrival = @clock + way.minutes
+  digging = schedule.per_item_lifted * @load.burying(index).size
+  Estimate {
+    minute: arrival + digging,
+    is_sure: way.is_mapped,
+    can_pay: arrival < schedule.closing,
+  }
+}
+
+// The way to its door, plus the way on.
+fn Outlook.estimate_waiting(self, job: Job) -> Estimate? {
+  trip = try @trip_for(job)
   arrival = @clock + trip.minutes()
-  :at(arrival, is_sure, @clock + trip.there.minutes <= job.due and arrival < schedule.closing)
+  Estimate {
+    minute: arrival,
+    // There's no knowing how the rider would pack it along with other cargo.
+    is_sure: trip.there.is_mapped and trip.onward.is_mapped and @load.items.is_empty(),
+    can_pay: @clock + trip.there.minutes <= job.due and arrival < schedule.closing,
+  }
 }
 
 // The way to a waiting job's door, and the way on from there with that cargo alone on top.
@@ -229,7 +256,7 @@ pub proof fn mapped_times_are_exact(today: Day, load: Pile, job: Job) {
 
   spec prospects = Outlook.new(today, load)
   claim if load.jobs().find(job) is some(index)
-      and prospects.forecast(job) is some(:at(minute, true, can_pay)) {
+      and prospects.forecast(job) is some(:at(Estimate { minute, is_sure: true, can_pay })) {
     prospects.way_for(job) is some(way)
       and way.is_mapped
       and leads(today.city, load, bike_in(today), way.moves, job.to)
@@ -254,7 +281,7 @@ pub proof fn sure_pickups_are_exact(today: Day, load: Pile, job: Job) {
 
   spec prospects = Outlook.new(today, load)
   claim if not load.jobs().has(job)
-      and prospects.forecast(job) is some(:at(minute, true, can_pay)) {
+      and prospects.forecast(job) is some(:at(Estimate { minute, is_sure: true, can_pay })) {
     load.items.is_empty()
       and prospects.way_for(job) is some(way)
       and way.is_mapped
@@ -293,7 +320,7 @@ pub proof fn deliveries_cant_be_beaten(today: Day, load: Pile, job: Job, moves: 
 
   spec prospects = Outlook.new(today, load)
   claim if load.jobs().find(job) is some(index) and prospects.forecast(job) returns shown {
-    shown is some(:at(minute, _, can_pay))
+    shown is some(:at(Estimate { minute, can_pay, .. }))
       and minute <= arrival_by(today, moves) + 10 * load.burying(index).size
       and (can_pay or arrival_by(today, moves) >= 18 * 60)
   }
@@ -322,7 +349,7 @@ pub proof fn pickups_cant_be_beaten(
   spec door = at_door(job, bike_in(today), there)
   spec delivered = arrival_by(today, there) + riding_time(today.city, door, onward)
   claim if prospects.forecast(job) returns shown {
-    shown is some(:at(minute, _, can_pay))
+    shown is some(:at(Estimate { minute, can_pay, .. }))
       and minute <= delivered
       and (can_pay or arrival_by(today, there) > job.due or delivered >= 18 * 60)
   }

@@ -7,7 +7,8 @@ test "a waiting job's time is for my load to its door, and then for its cargo al
   today.post(job)
   prospects = Outlook.new(today, today.load)
   expect prospects.way_for(job)?.moves == [:south, :east, :north]
-  expect prospects.forecast(job) == :at(schedule.opening + 10 + 4 + 8, false, true)
+  expect prospects.forecast(job)
+    == :at(Estimate { minute: schedule.opening + 10 + 4 + 8, is_sure: false, can_pay: true })
 }
 
 test "a waiting job has a way to its door even if there's none on from there" {
@@ -23,7 +24,8 @@ test "while packing, other cargo on the ground has no time and no way" {
   (rice, eggs) = (today.load.items[0].job, today.load.items[1].job)
   for _ in 0..2 { today.lift_newest() }
   prospects = Outlook.new(today, today.load_with(:top))
-  expect prospects.forecast(rice) == :at(today.clock + 2, true, true)
+  expect prospects.forecast(rice)
+    == :at(Estimate { minute: today.clock + 2, is_sure: true, can_pay: true })
   expect prospects.forecast(eggs) is none and prospects.way_for(eggs) is none
 }
 
@@ -32,7 +34,7 @@ test "no job has a time or a way while the chosen side would be refused" {
   today.post(job_for(:c, :hens, from: 1, to: 2))
   today.lift_newest()
   job = each(today.open_jobs())
-  expect Outlook.new(today, today.load_with(:top)).forecast(job) is some(:at(_, _, _))
+  expect Outlook.new(today, today.load_with(:top)).forecast(job) is some(:at(_))
   refused = Outlook.new(today, today.load_with(:left))
   expect refused.forecast(job) is none and refused.way_for(job) is none
 }
