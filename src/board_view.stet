@@ -2,6 +2,7 @@
 import extra/tui { Frame, Style }
 import ./day { Day }
 import ./job { Job, Tag }
+import ./labels
 import ./map_view
 import ./outlook { Estimate, Forecast, Outlook }
 import ./palette
@@ -81,7 +82,5 @@ fn status_in(load: Pile, job: Job) -> (Text, Style) {
   index = load.jobs().find(job) else return ("on ground", palette.caution)
   above = load.burying(index)
   if above.is_empty() { return ("aboard", palette.good) }
-  ("under {letters(above.map(item => item.job))}", palette.caution)
+  ("under {labels.letters(above.map(item => item.job))}", palette.caution)
 }
-
-pub fn letters(jobs: [Job]) -> Text { jobs.map(each => each.tag.letter()).sorted().join("") }

@@ -1,24 +1,17 @@
 // Says what each choice would do before it's made: the four ways to ride, or the three places to
 // strap an item.
 import extra/tui { Frame, Style }
-import ./board_view
 import ./day { Day }
 import ./grid { Direction, Turn }
 import ./handling { Obstacle }
 import ./job { Job }
+import ./labels
 import ./load_view
 import ./palette
 import ./pile { Pile, Side }
 import ./schedule
 
 const height = 7
-
-pub table arrow(direction: Direction) -> Str {
-  :north => "↑"
-  :east  => "→"
-  :south => "↓"
-  :west  => "←"
-}
 
 table side_arrow(side: Side) -> Str {
   :left  => "←"
@@ -51,7 +44,7 @@ pub fn draw_moves(today: Day, first_move: Direction? = none) -> Frame {
       :blocked(obstacle) => (obstacle_text(obstacle), palette.bad)
     }
 
-    line = "{arrow(direction)} {text}"
+    line = "{labels.arrow(direction)} {text}"
     if first_move == direction {
       frame.put(0, 2 + row, "{line} ◂ next", Style { ..palette.way, reverse: true })
     } else {
@@ -83,7 +76,7 @@ pub fn draw_sides(today: Day, chosen: Side) -> Frame {
   for index, side in Side.all {
     load = today.load_with(side)
     row = 1 + 2 * index
-    summary = "{side_arrow(side)} {side.name.pad_end(5)} ↔{load.width()} ∩{load.height()}  {load_view.lean_text(load.lean())}"
+    summary = "{side_arrow(side)} {side.name.pad_end(5)} ↔{load.width()} ∩{load.height()}  {labels.lean(load.lean())}"
     frame.put(0, row, summary.pad_end(load_view.width), Style { reverse: side == chosen })
     (drawback, style) = drawback_of(today, load)
     frame.put(2, row + 1, drawback, style)
@@ -111,6 +104,6 @@ fn drawback_of(today: Day, load: Pile) -> (Text, Style) {
     if load.burying(index).has(newest) { buried.push(item.job) }
   }
 
-  if not buried.is_empty() { drawbacks.push("buries {board_view.letters(buried)}") }
+  if not buried.is_empty() { drawbacks.push("buries {labels.letters(buried)}") }
   (drawbacks.join(", "), if balance is :toppling { palette.bad } else { palette.caution })
 }

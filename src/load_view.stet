@@ -2,6 +2,7 @@
 import extra/tui { Frame, Style }
 import ./handling { Balance, max_lean, open_road }
 import ./job { Cargo }
+import ./labels
 import ./palette
 import ./pile { Item, Pile, rack }
 
@@ -39,10 +40,6 @@ table balance_text(balance: Balance) -> Str {
   :toppling    => "Any move will tip it!"
 }
 
-pub fn lean_text(lean: Int) -> Text {
-  if lean == 0 { "level" } else if lean < 0 { "{-lean} left" } else { "{lean} right" }
-}
-
 pub fn draw(load: Pile) -> Frame {
   var frame = Frame.new((width, height))
   for level in 1..=open_road {
@@ -72,7 +69,7 @@ pub fn draw(load: Pile) -> Frame {
   frame.put(
     0,
     open_road + 1,
-    "↔{load.width()}  ∩{load.height()}  Lean: {lean_text(load.lean())}",
+    "↔{load.width()}  ∩{load.height()}  Lean: {labels.lean(load.lean())}",
     palette.strong,
   )
   draw_lean_gauge(edit frame, open_road + 2, load.lean())

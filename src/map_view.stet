@@ -1,11 +1,11 @@
 // Draws the city from above. Each square is two cells wide.
 import extra/tui { Frame, Style }
-import ./choices_view
 import ./city { Terrain }
 import ./day { Day }
 import ./grid { Direction, Spot }
 import ./handling
 import ./job { Job }
+import ./labels
 import ./palette
 import ./pile { Pile }
 import ./ways { Way }
@@ -64,7 +64,7 @@ fn draw_way(edit frame: Frame, today: Day, load: Pile, way: Way) {
     if not today.chart.has(spot) {
       mark(edit frame, spot, fog.0, Style { ..palette.way, underline: true })
     } else if today.city.at(spot) is :avenue | :lane {
-      mark(edit frame, spot, choices_view.arrow(onward), palette.way)
+      mark(edit frame, spot, labels.arrow(onward), palette.way)
     } else {
       (text, style) = terrain_mark(today.city.at(spot), spot, load)
       mark(edit frame, spot, text, Style { ..style, underline: true })

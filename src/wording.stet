@@ -1,11 +1,10 @@
 // The two lines at the bottom of the screen: what's going on, and which keys work.
 import extra/tui { Style }
 import ./app { App, Notice, Question }
-import ./board_view
-import ./choices_view
 import ./day { Day, Delivery }
 import ./handling { Obstacle }
 import ./job { Cargo, Job }
+import ./labels
 import ./palette
 import ./pile { Pile }
 import ./schedule
@@ -57,8 +56,8 @@ fn question_text(question: Question, today: Day) -> Text {
     :tip(direction) => {
       minutes = schedule.righting_the_bike + schedule.per_item_lifted * today.load.items.size
       fragile = today.load.jobs().filter(each => each.cargo.is_fragile)
-      damage = if fragile.is_empty() { "" } else { ", and breaks {board_view.letters(fragile)}" }
-      "Riding {choices_view.arrow(direction)} will tip the bike! That costs {minutes} min{damage}. Do it anyway?"
+      damage = if fragile.is_empty() { "" } else { ", and breaks {labels.letters(fragile)}" }
+      "Riding {labels.arrow(direction)} will tip the bike! That costs {minutes} min{damage}. Do it anyway?"
     }
     :give_up => "Leave {name(today.ground[0].job)} here, and lose the fare?"
     :quit => "Quit the game? Nothing is saved."
