@@ -63,7 +63,7 @@ pub fn draw(today: Day, load: Pile, followed: Job? = none) -> Frame {
 }
 
 fn deadline_for(job: Job, now: Int) -> (Text, Style) {
-  if now > job.due { return ("late!", palette.bad) }
+  if job.is_late_at(now) { return ("late!", palette.bad) }
   (
     "by {schedule.time_text(job.due)}",
     if job.due - now <= soon { palette.caution } else { palette.plain },
@@ -74,7 +74,7 @@ fn time_for(job: Job, forecast: Forecast) -> (Text, Style) {
   :at(Estimate { minute, is_sure, .. }) = forecast else return ("no way", palette.bad)
   (
     "{schedule.time_text(minute)}{if is_sure { "" } else { "?" }}",
-    if minute > job.due { palette.alarm } else { palette.strong },
+    if job.is_late_at(minute) { palette.alarm } else { palette.strong },
   )
 }
 

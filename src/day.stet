@@ -12,6 +12,8 @@ pub data Loose { job: Job, side: Side }
 
 pub data Delivery { job: Job, time: Int, paid: Size }
 
+pub fn Delivery.is_late(self) -> Bool { @job.is_late_at(@time) }
+
 pub type Day {
   pub readonly city: City,
   pub readonly chart: Chart,

@@ -37,7 +37,9 @@ pub type Deadline = Int where it <= schedule.last_minute
 // `fare` is in dollars.
 pub data Job { tag: Tag, cargo: Cargo, from: Spot, to: Spot, fare: Size, due: Deadline }
 
+pub fn Job.is_late_at(self, time: Int) -> Bool { time > @due }
+
 // A late delivery pays half, rounded down.
 pub fn Job.fare_at(self, time: Int) -> Size {
-  if time <= @due { @fare } else { @fare / 2 }
+  if @is_late_at(time) { @fare / 2 } else { @fare }
 }

@@ -79,7 +79,7 @@ pub fn draw_results(edit frame: Frame, game: App) {
   frame.put(0, 2, "The day's fares came to ${today.earnings()}.", palette.strong)
   frame.put(0, 3, verdict(today.earnings()), palette.good)
   for index, delivery in today.deliveries {
-    is_late = delivery.time > delivery.job.due
+    is_late = delivery.is_late()
     paid = "${delivery.paid}".pad_start(3)
     line = "{schedule.time_text(delivery.time)} {delivery.job.cargo.title.pad_end(11)} {paid}{if is_late { " late" } else { "" }}"
     frame.put(

@@ -93,7 +93,7 @@ fn notice_text(notice: Notice, load: Pile, is_terse: Bool) -> (Text, Style) {
 
 fn delivery_text(delivery: Delivery, lifted: Size, is_terse: Bool) -> Text {
   (cargo, paid) = (delivery.job.cargo, delivery.paid)
-  is_late = delivery.time > delivery.job.due
+  is_late = delivery.is_late()
   minutes = lifted * schedule.per_item_lifted
   if is_terse {
     return "Delivered {cargo.name} {if is_late { "late," } else { "for" }} ${paid}, dug {minutes} min."
