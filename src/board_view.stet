@@ -17,6 +17,19 @@ const kilograms_per_weight = 10
 // The longest row runs one cell past the map, which still leaves a gap before the side column.
 const width = map_view.width + 1
 
+// Where each field of a row starts, and the widest text that it holds.
+const letter_column = 0     // A
+const mark_column = 1       // ▸
+const name_column = 2       // fridge
+const size_column = 9       // ↔6 ∩2 80kg
+const fare_column = 20      // $32
+const deadline_column = 24  // by 11:50
+const time_column = 33      // 12:32?
+const status_column = 40    // under BCDEF
+
+const name_width = size_column - name_column - 1
+const fare_width = deadline_column - fare_column - 1
+
 // `load` is the pile that the rest of the screen shows.
 pub fn draw(today: Day, load: Pile, followed: Job? = none) -> Frame {
   var frame = Frame.new((width, Tag.all.size))
@@ -25,29 +38,25 @@ pub fn draw(today: Day, load: Pile, followed: Job? = none) -> Frame {
     row = Int(job.tag)
     cargo = job.cargo
     is_waiting = today.offers.has(job)
-    kilograms = cargo.weight * kilograms_per_weight
-    frame.put(
-      0,
-      row,
-      job.tag.letter(),
-      if is_waiting { palette.job_text(job.tag) } else { palette.job_block(job.tag) },
-    )
+    (block, colored) = (palette.job_block(job.tag), palette.job_text(job.tag))
+    frame.put(letter_column, row, job.tag.letter(), if is_waiting { colored } else { block })
     if followed == job {
-      frame.put(1, row, "▸{cargo.name.pad_end(6)}", palette.job_block(job.tag))
+      frame.put(mark_column, row, "▸{cargo.name.pad_end(name_width)}", block)
     } else {
-      frame.put(2, row, cargo.name, palette.job_text(job.tag))
+      frame.put(name_column, row, cargo.name, colored)
     }
 
-    frame.put(9, row, "↔{cargo.width} ∩{cargo.height} {kilograms}kg", palette.plain)
+    kilograms = cargo.weight * kilograms_per_weight
+    frame.put(size_column, row, "↔{cargo.width} ∩{cargo.height} {kilograms}kg", palette.plain)
     forecast = prospects.forecast(job)
     goes_unpaid = forecast is some(:at(estimate)) and not estimate.can_pay
     fare = if goes_unpaid { 0 } else { job.fare_at(today.clock) }
-    frame.put(20, row, "${fare}".pad_start(3), palette.strong)
+    frame.put(fare_column, row, "${fare}".pad_start(fare_width), palette.strong)
     (deadline, deadline_style) = deadline_for(job, today.clock)
-    frame.put(24, row, deadline, deadline_style)
+    frame.put(deadline_column, row, deadline, deadline_style)
     if forecast is some(known) {
       (time, time_style) = time_for(job, known)
-      frame.put(33, row, time, time_style)
+      frame.put(time_column, row, time, time_style)
     }
 
     (status, status_style) = if is_waiting {
@@ -56,7 +65,7 @@ pub fn draw(today: Day, load: Pile, followed: Job? = none) -> Frame {
       status_in(load, job)
     }
 
-    frame.put(40, row, status, status_style)
+    frame.put(status_column, row, status, status_style)
   }
 
   frame

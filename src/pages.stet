@@ -22,8 +22,16 @@ const help_text = """
             means the way isn't all mapped, or it's a pickup and you have cargo.
   """
 
+// The help starts below the heading. The legend and the keys follow its text, side by side.
+const help_top = 1
+const margin = 1
+const key_column = 41
+const meaning_column = 49
+
 pub fn draw_help(edit frame: Frame) {
-  for row, line in help_text.lines() { frame.put(1, 1 + row, line, palette.plain) }
+  lines = help_text.lines()
+  for row, line in lines { frame.put(margin, help_top + row, line, palette.plain) }
+  lists_top = help_top + lines.size
   legend = [
     (Run { text: "+A", style: palette.job_block(:a) }, "pick up job A here"),
     (Run { text: "⌂A", style: palette.job_block(:a) }, "deliver it here (⌂a until then)"),
@@ -36,7 +44,7 @@ pub fn draw_help(edit frame: Frame) {
     (Run { text: "→→", style: palette.way }, "the way for the job that you follow"),
   ]
   for row, (mark, meaning) in legend {
-    frame.put_row(1, 14 + row, [mark, Run { text: " {meaning}" }])
+    frame.put_row(margin, lists_top + row, [mark, Run { text: " {meaning}" }])
   }
 
   keys = [
@@ -51,11 +59,11 @@ pub fn draw_help(edit frame: Frame) {
     ("?, q", "show this page, quit"),
   ]
   for row, (key, meaning) in keys {
-    frame.put(41, 14 + row, key, palette.strong)
-    frame.put(49, 14 + row, meaning, palette.plain)
+    frame.put(key_column, lists_top + row, key, palette.strong)
+    frame.put(meaning_column, lists_top + row, meaning, palette.plain)
   }
 
-  frame.put(1, frame.rows - 1, "Press Space to ride.", palette.strong)
+  frame.put(margin, frame.rows - 1, "Press Space to ride.", palette.strong)
 }
 
 const receipts_per_column = 12

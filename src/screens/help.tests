@@ -29,3 +29,12 @@ test "the help explains bridges, with nothing cut off" {
   expect help.contains("Riding onto a bridge (##) takes 8 more minutes, whatever your load.\n")
   expect help.hint() == " Press Space to ride."
 }
+
+// Another line of text would push the lists' last row onto the last line.
+test "the help's text and lists leave its last line to itself" {
+  var game = App.new(7)
+  help = press(edit game, "?")
+  expect help.contains("+A pick up job A here")
+    and help.contains("arrows  ride, or choose a side\n")
+  expect help.contains("?, q    show this page, quit\n Press Space to ride.")
+}
