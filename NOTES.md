@@ -66,6 +66,6 @@ None.
 - On the board, a deadline is yellow from 30 minutes before it, `no way` is red, and a time after the deadline is red and in reverse video.
 - From 17:00, a message line that would be empty says when work stops.
 - A message about what a key did, or about a withdrawal, stays until the next key. That doesn't count a key that the game doesn't use, or g while packing.
-- After a move, the screen names a job that it saw withdrawn, and of several, the followed one. After g, that's for the last such move. During lifting, digging or a spill, only the followed job is named.
+- If any job is withdrawn during a move, the screen names it, and of several, the followed one. After g, it names the one from the last such move. During lifting, digging or a spill, only the followed job is named.
 - The board calls the gas bottle, the potted palm and the television "gas", "palm" and "telly". Messages and receipts give their full names, except that a delivery or a spill uses the short ones when it shares its line with a withdrawal.
 - A spill that ends the day goes straight to the results, which count the broken jobs but don't name them. "Still with you" there counts cargo on the ground as well as on the bike.
