@@ -317,6 +317,7 @@ fn explore(town: City, chart: Chart, load: Pile, from: Pose) -> Arrivals {
         each == pose or is_settled(arrivals, town, load, each) or pending.has(each)
       }
 
+      // Each move that's tried keeps every way traceable, as the outer loop needs.
       invariant every each: Pose { is_founded(arrivals, town, load, from, each) }
       invariant arrivals.at(pose) == here
       invariant every each in Direction.all[..done] {
